@@ -1,0 +1,32 @@
+// The whole state of a game, and what the player can do to it. It knows nothing of the screen.
+import ./judge { Judge }
+import ./pedals { Pedals }
+import ./road { Road, tail_ahead }
+import ./traffic
+
+pub type Game {
+  pub readonly road: Road,
+  pub pedals: Pedals = Pedals.new(),
+  pub readonly judge: Judge = Judge.new(),
+  pub is_paused: Bool = false,
+}
+  // The judge's verdict is about the cars that are really on the road.
+  claim if @judge.smooth_ticks > 0 { judge.moves_smoothly(@road.cars) }
+
+pub fn Game.new() -> Game { Game { road: traffic.flowing_road(traffic.starting_cars) } }
+
+pub fn Game.tick(edit self) {
+  claim if old @is_paused { identical(self, old self) }
+
+  // The judge sees every tick.
+  claim if not old @is_paused { @judge.seen == old @judge.seen + [@road.cars] }
+
+  claim @road.cars.size == (old @road).cars.size
+  claim every index, was in (old @road).cars {
+    was.nose <= @road.cars[index].nose <= tail_ahead((old @road).cars, index)
+  }
+
+  if @is_paused { return }
+  traffic.step(edit @road, edit @pedals)
+  @judge.watch(@road)
+}
