@@ -1,6 +1,7 @@
 // The layout of the screen, and what each key does.
 import extra/term_ui as ui
 import ./game { Game }
+import ./ring_view
 import ./units { tick_time, to_kmh }
 
 // This runs again after every key or timer, so it changes the game only inside a handler.
@@ -9,7 +10,7 @@ pub fn show(edit game: Game) {
   if not game.is_paused and ui.every("tick", tick_time) { game.tick() }
 
   ui.label("speed {to_kmh(game.road.your_car().speed)} km/h")
-  ui.spacer()
+  ui.canvas((edit frame) => ring_view.draw(edit frame, game.road))
   ui.label("space brake  ↑↓ pace  p pause  r restart  q quit", align: :center)
 }
 
