@@ -1,7 +1,7 @@
 // The whole state of a game, and what the player can do to it. It knows nothing of the screen.
 import ./judge { Judge }
 import ./pedals { Pedals }
-import ./road { Road, tail_ahead }
+import ./road { Road, has_one_more, tail_ahead }
 import ./traffic
 
 pub type Game {
@@ -29,4 +29,18 @@ pub fn Game.tick(edit self) {
   if @is_paused { return }
   traffic.step(edit @road, edit @pedals)
   @judge.watch(@road)
+}
+
+pub fn Game.add_car(edit self) {
+  claim @road.cars == old @road.cars
+    or (has_one_more(@road.cars, old @road.cars) and @judge.smooth_ticks == 0)
+
+  if @road.add_car() { @judge.start_count_again() }
+}
+
+pub fn Game.remove_car(edit self) {
+  claim @road.cars == old @road.cars
+    or (has_one_more(old @road.cars, @road.cars) and @judge.smooth_ticks == 0)
+
+  if @road.remove_car() { @judge.start_count_again() }
 }

@@ -102,3 +102,12 @@ pub fn Judge.watch(edit self, road: Road) {
     if @verdict is :jammed { @jam_ticks = 0 }
   }
 }
+
+// Call this when a car is added or removed. The new traffic has to show that it's smooth too.
+pub fn Judge.start_count_again(edit self) {
+  claim @smooth_ticks == 0
+  claim (@verdict is :jammed) == (old @verdict is :jammed)
+
+  @smooth_ticks = 0
+  if @verdict is :cleared { @verdict = :no_jam }
+}

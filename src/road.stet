@@ -98,3 +98,71 @@ pub fn Road.advance(edit self, speeds: [Speed]) {
     Car { nose: @cars[index].nose + speed / ticks_per_second, speed }
   })
 }
+
+// A car joins only where it leaves a meter clear at each end.
+const joining_gap = car_length + 2 * meter
+
+// The car with the longest gap ahead of it.
+fn Road.roomiest(self) -> Size {
+  claim result < @cars.size
+  claim every index in 0..@cars.size { gap_at(@cars, index) <= gap_at(@cars, result) }
+
+  var best = 0
+  for index in 1..@cars.size {
+    if @ahead_of(index).gap > @ahead_of(best).gap { best = index }
+  }
+
+  best
+}
+
+spec fn gap_at(cars: [Car], index: Int) -> Int {
+  require 0 <= index < cars.size
+
+  tail_ahead(cars, index) - cars[index].nose
+}
+
+pub fn Road.has_room(self) -> Bool {
+  claim result == any index in 0..@cars.size { gap_at(@cars, index) >= joining_gap }
+
+  @ahead_of(@roomiest()).gap >= joining_gap
+}
+
+// Adds a car in the middle of the longest gap, and returns false if it doesn't fit.
+pub fn Road.add_car(edit self) -> Bool {
+  claim result == (old self).has_room()
+  claim if result { has_one_more(@cars, old @cars) } else { @cars == old @cars }
+
+  if not @has_room() { return false }
+  behind = @roomiest()
+  ahead = @ahead_of(behind)
+  nose = @cars[behind].nose + (ahead.gap + car_length) / 2
+  @cars.insert(behind + 1, Car { nose, speed: (@cars[behind].speed + ahead.speed) / 2 })
+  prove old @cars == @cars[..behind + 1] + @cars[behind + 2..]
+  true
+}
+
+// Removes the car that leaves the shortest hole, and returns false if there's only yours.
+pub fn Road.remove_car(edit self) -> Bool {
+  claim result == (old @cars.size > 1)
+  claim if result { has_one_more(old @cars, @cars) } else { @cars == old @cars }
+
+  if @cars.size == 1 { return false }
+  var tightest = 1
+  for index in 2..@cars.size {
+    if @room_around(index) < @room_around(tightest) { tightest = index }
+  }
+
+  @cars.remove(tightest)
+  true
+}
+
+fn Road.room_around(self, index: Size) -> Int {
+  require 1 <= index < @cars.size
+
+  @ahead_of(index - 1).gap + @ahead_of(index).gap
+}
+
+// The two have the same cars at the same places and speeds, but for one that isn't yours.
+pub spec fn has_one_more(more: [Car], fewer: [Car]) -> Bool {
+  any extra in 1..more.size { fewer == more[..extra] + more[extra + 1..] }
+}

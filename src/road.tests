@@ -23,3 +23,26 @@ test "reckless drivers stop at the bumper of a parked car, even across the join"
     == [0, ring_length - 2 * car_length, ring_length - car_length]
   expect road.cars.all(car => car.speed == 0)
 }
+
+test "a new car takes the middle of the longest gap, even the one across the join" {
+  var road = Road.new(2, 0)
+  for _ in 0..ticks_per_second { road.advance([2 * meter, 0]) }
+  expect road.add_car()
+  expect road.cars.map(car => car.place() / meter) == [2, 198, 298]
+  expect road.cars[2].speed == meter
+}
+
+test "cars can be added until the road is full" {
+  var road = Road.new(22, 0)
+  while road.add_car() {}
+  expect road.cars.size == 44 and not road.has_room()
+  expect gaps(road).all(gap => gap >= meter)
+}
+
+test "removing takes the most hemmed in car, and never yours" {
+  var road = Road.new(3, 0)
+  expect road.add_car() and road.remove_car()
+  expect road.cars == Road.new(3, 0).cars
+  expect road.remove_car() and road.remove_car() and not road.remove_car()
+  expect road.cars == [Car { nose: 0, speed: 0 }]
+}

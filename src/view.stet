@@ -11,13 +11,15 @@ pub fn show(edit game: Game) {
 
   ui.label("speed {to_kmh(game.road.your_car().speed)} km/h")
   ui.canvas((edit frame) => ring_view.draw(edit frame, game.road))
-  ui.label("space brake  ↑↓ pace  p pause  r restart  q quit", align: :center)
+  ui.label("space brake  ↑↓ pace  +/- cars  p pause  r restart  q quit", align: :center)
 }
 
 fn handle_keys(edit game: Game) {
   if is_typed(" bB") { game.pedals.tap_brakes() }
   if ui.is_pressed(:up) or is_typed("wW") { game.pedals.speed_up() }
   if ui.is_pressed(:down) or is_typed("sS") { game.pedals.slow_down() }
+  if is_typed("+=") { game.add_car() }
+  if is_typed("-_") { game.remove_car() }
   if is_typed("pP") { game.is_paused = not game.is_paused }
   if is_typed("rR") { game = Game.new() }
   if is_typed("qQ") { ui.quit() }

@@ -68,3 +68,8 @@ test "r starts again" {
   expect player.game.road.cars == Game.new().road.cars and player.game.pedals.pace_kmh == 50
   expect player.game.judge.verdict == :no_jam
 }
+
+test "+ and - add and remove traffic, even during a pause" {
+  expect after_pressing("+=").game.road.cars.size == 24
+  expect after_pressing("p-_-").game.road.cars.size == 19
+}
