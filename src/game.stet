@@ -1,4 +1,5 @@
 // The whole state of a game, and what the player can do to it. It knows nothing of the screen.
+import ./history { History }
 import ./judge { Judge }
 import ./pedals { Pedals }
 import ./road { Road, has_one_more, tail_ahead }
@@ -8,6 +9,7 @@ pub type Game {
   pub readonly road: Road,
   pub pedals: Pedals = Pedals.new(),
   pub readonly judge: Judge = Judge.new(),
+  pub readonly history: History = History.new(),
   pub is_paused: Bool = false,
 }
   // The judge's verdict is about the cars that are really on the road.
@@ -29,6 +31,7 @@ pub fn Game.tick(edit self) {
   if @is_paused { return }
   traffic.step(edit @road, edit @pedals)
   @judge.watch(@road)
+  @history.record(@road)
 }
 
 pub fn Game.add_car(edit self) {

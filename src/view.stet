@@ -1,8 +1,13 @@
 // The layout of the screen, and what each key does.
 import extra/term_ui as ui
+import extra/tui { Style }
 import ./game { Game }
+import ./palette
 import ./ring_view
+import ./trace_view
 import ./units { tick_time, to_kmh }
+
+const muted = Style { color: palette.muted }
 
 // This runs again after every key or timer, so it changes the game only inside a handler.
 pub fn show(edit game: Game) {
@@ -10,7 +15,13 @@ pub fn show(edit game: Game) {
   if not game.is_paused and ui.every("tick", tick_time) { game.tick() }
 
   ui.label("speed {to_kmh(game.road.your_car().speed)} km/h")
-  ui.canvas((edit frame) => ring_view.draw(edit frame, game.road))
+  ui.row(height: :fill, gap: 1, () => {
+    ui.canvas((edit frame) => ring_view.draw(edit frame, game.road))
+    ui.panel("position →  time ↓", width: :percent(38), border_style: muted, () => {
+      ui.canvas((edit frame) => trace_view.draw(edit frame, game.history))
+    })
+  })
+
   ui.label("space brake  ↑↓ pace  +/- cars  p pause  r restart  q quit", align: :center)
 }
 
