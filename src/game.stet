@@ -28,6 +28,13 @@ pub fn Game.tick(edit self) {
     was.nose <= @road.cars[index].nose <= tail_ahead((old @road).cars, index)
   }
 
+  claim if not old @is_paused {
+    every index in 1..@road.cars.size {
+      @road.cars[index].speed
+        == traffic.reaction((old @road).cars[index].speed, (old @road).ahead_of(index))
+    }
+  }
+
   if @is_paused { return }
   traffic.step(edit @road, edit @pedals)
   @judge.watch(@road)

@@ -74,7 +74,7 @@ pub fn flow(road: Road) -> Flow {
 }
 
 // Your own braking isn't a jam until it holds somebody up.
-fn has_jam(road: Road) -> Bool { road.cars[1..].any(car => car.speed < from_kmh(jam_kmh)) }
+pub fn has_queue(road: Road) -> Bool { road.cars[1..].any(car => car.speed < from_kmh(jam_kmh)) }
 
 pub fn Judge.new() -> Judge { Judge {} }
 
@@ -98,7 +98,7 @@ pub fn Judge.watch(edit self, road: Road) {
     @jam_ticks += 1
     if @smooth_ticks >= ticks_to_clear { @verdict = :cleared }
   } else if @smooth_ticks == 0 {
-    @verdict = if has_jam(road) { :jammed } else { :no_jam }
+    @verdict = if has_queue(road) { :jammed } else { :no_jam }
     if @verdict is :jammed { @jam_ticks = 0 }
   }
 }

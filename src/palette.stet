@@ -1,5 +1,5 @@
 // The colors, which are all among the 256 that nearly every terminal has.
-import extra/tui { Color }
+import extra/tui { Color, Style }
 import ./units { Speed, to_kmh }
 
 pub const yours: Color = :numbered(39)
@@ -7,6 +7,8 @@ pub const muted: Color = :numbered(243)
 pub const red: Color = :numbered(196)
 pub const amber: Color = :numbered(214)
 pub const green: Color = :numbered(40)
+
+pub const muted_text = Style { color: muted }
 
 // Reds and oranges are a crawl, and anything from yellow up is fast enough to clear a jam.
 pub table of_kmh(kmh: Int) -> Color {

@@ -37,6 +37,7 @@ pub fn step(edit road: Road, edit pedals: Pedals) {
   road.advance(speeds)
 }
 
-spec fn reaction(speed: Speed, ahead: Ahead) -> Int {
+// What the driver asks for, as far as the road ahead is clear.
+pub spec fn reaction(speed: Speed, ahead: Ahead) -> Int {
   min(driver.follow(speed, ahead), ahead.gap * ticks_per_second)
 }

@@ -1,28 +1,76 @@
 // The layout of the screen, and what each key does.
 import extra/term_ui as ui
-import extra/tui { Style }
+import extra/tui { Color, Run, Style }
+import ./coach { Mood }
+import ./dashboard
 import ./game { Game }
-import ./palette
+import ./palette { muted_text }
 import ./ring_view
 import ./trace_view
-import ./units { tick_time, to_kmh }
+import ./units { tick_time }
 
-const muted = Style { color: palette.muted }
+const key_names = [
+  ("space", "brake"),
+  ("↑", "faster"),
+  ("↓", "slower"),
+  ("+/-", "cars"),
+  ("p", "pause"),
+  ("r", "restart"),
+  ("q", "quit"),
+]
 
 // This runs again after every key or timer, so it changes the game only inside a handler.
 pub fn show(edit game: Game) {
   handle_keys(edit game)
   if not game.is_paused and ui.every("tick", tick_time) { game.tick() }
 
-  ui.label("speed {to_kmh(game.road.your_car().speed)} km/h")
+  status_line(game)
+  ui.with_size((columns, rows) => road_and_trace(game, columns, rows))
+  key_line()
+}
+
+fn status_line(game: Game) {
+  style = Style { color: mood_color(coach.situation(game).mood), bold: true, reverse: true }
+  note = if game.is_paused {
+    Run { text: " PAUSED. Press p to go on.", style: Style { bold: true } }
+  } else {
+    Run { text: " {coach.advice(game)}" }
+  }
+
+  ui.styled_text([Run { text: " {coach.headline(game)} ", style }, note], wraps: false)
+}
+
+table mood_color(mood: Mood) -> Color {
+  :good => palette.green
+  :wary => palette.amber
+  :bad  => palette.red
+}
+
+fn road_and_trace(game: Game, columns: Size, rows: Size) {
+  ring_columns = columns * 5 / 8
+  has_dashboard = dashboard.fits(ring_columns, rows)
+  if not has_dashboard { ui.label(dashboard.one_line(game)) }
+
   ui.row(height: :fill, gap: 1, () => {
-    ui.canvas((edit frame) => ring_view.draw(edit frame, game.road))
-    ui.panel("position →  time ↓", width: :percent(38), border_style: muted, () => {
+    ui.canvas(width: :fixed(ring_columns), (edit frame) => {
+      if has_dashboard { dashboard.draw(edit frame, game) }
+      ring_view.draw(edit frame, game.road)
+    })
+
+    ui.panel("position →  time ↓", width: :fill, border_style: muted_text, () => {
       ui.canvas((edit frame) => trace_view.draw(edit frame, game.history))
     })
   })
+}
 
-  ui.label("space brake  ↑↓ pace  +/- cars  p pause  r restart  q quit", align: :center)
+fn key_line() {
+  var runs = List<Run>()
+  for (key, action) in key_names {
+    runs.push(Run { text: " {key}", style: Style { bold: true } })
+    runs.push(Run { text: " {action} ", style: muted_text })
+  }
+
+  ui.styled_text(runs, align: :center)
 }
 
 fn handle_keys(edit game: Game) {

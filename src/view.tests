@@ -1,5 +1,6 @@
 // A Session runs the view with no terminal.
 import extra/tui { Frame }
+import ./units { to_kmh }
 
 const up = "\x1b[A"
 const down = "\x1b[B"
@@ -39,7 +40,7 @@ test "the game runs in real time" {
 test "a tap of the brakes stops your car, which then pulls away by itself" {
   var player = after_pressing(each(" ", "b"))
   player.wait(2s)
-  expect player.sees(" 0 km/h")
+  expect player.sees("speed         0 km/h")
   player.wait(2s)
   expect to_kmh(player.game.road.your_car().speed) >= 9
 }
@@ -48,7 +49,7 @@ test "the arrows change your pace, and your car follows it" {
   (key, kmh) = each((up, 52), ("w", 52), (down, 48), ("s", 48))
   var player = after_pressing(key)
   player.wait(1s)
-  expect player.sees("speed {kmh} km/h")
+  expect player.sees("speed        {kmh} km/h")
 }
 
 test "nothing moves during a pause, and no time is made up afterward" {
@@ -72,4 +73,35 @@ test "r starts again" {
 test "+ and - add and remove traffic, even during a pause" {
   expect after_pressing("+=").game.road.cars.size == 24
   expect after_pressing("p-_-").game.road.cars.size == 19
+}
+
+test "a whole game: brake, see the jam, slow down and be told that it's cleared" {
+  var player = after_pressing("")
+  expect player.sees("FLOWING") and player.sees("Tap space")
+  player.press(" ")
+  expect player.sees("BRAKING")
+  player.wait(5s)
+  expect player.sees("JAM 0:02") and player.sees("about 30 km/h")
+  player.press(down.repeat(10))
+  player.wait(40s)
+  expect player.sees("SMOOTHING") and not player.sees("CLEARED")
+  player.wait(10s)
+  expect player.sees("JAM CLEARED") and player.sees("████████████")
+}
+
+test "the screen says when the game is paused, and when the road is full" {
+  expect after_pressing("p").sees("PAUSED") and not after_pressing("pp").sees("PAUSED")
+  expect after_pressing("+".repeat(30)).sees("44 (full)")
+}
+
+test "the game can be drawn at any size, and a small screen keeps the readings" {
+  var player = after_pressing(" ")
+  player.wait(200ms)
+  for columns in [0, 1, 2, 5, 13, 50, 300] {
+    for rows in [0, 1, 2, 4, 6, 15, 90] {
+      player.session.resize((columns, rows))
+      text = player.frame().text()
+      if columns >= 50 and rows >= 15 { expect text.contains("YOU") and text.contains("gap") }
+    }
+  }
 }

@@ -1,0 +1,70 @@
+// Puts the state of the traffic into words, and says what to try next.
+import ./game { Game }
+import ./judge { Flow, Verdict, crawl_kmh }
+import ./traffic
+import ./units { from_kmh, ticks_per_second }
+
+pub type Mood = good | wary | bad
+
+pub table Situation | title: Str    | mood: Mood {
+  flowing           | "FLOWING"     | :good
+  rippling          | "UNEVEN"      | :wary
+  crawling          | "CRAWLING"    | :wary
+  jammed            | "JAM"         | :bad
+  easing            | "JAM EASING"  | :wary
+  smoothing         | "SMOOTHING"   | :wary
+  cleared           | "JAM CLEARED" | :good
+}
+
+pub fn situation(game: Game) -> Situation {
+  claim (result is :cleared) == (game.judge.verdict is :cleared)
+
+  classify(game.judge.verdict, judge.flow(game.road), judge.has_queue(game.road))
+}
+
+// Easing up from a crawl makes ripples, and those mustn't be answered with "slow down again".
+table classify(verdict: Verdict, flow: Flow, has_queue: Bool) -> Situation {
+  :cleared | _         | _     => :cleared
+  _        | :crawling | _     => :crawling
+  :jammed  | :smooth   | _     => :smoothing
+  :jammed  | :uneven   | true  => :jammed
+  :jammed  | :uneven   | false => :easing
+  :no_jam  | :smooth   | _     => :flowing
+  :no_jam  | :uneven   | _     => :rippling
+}
+
+// The title, with the jam's clock while there's one to show.
+pub fn headline(game: Game) -> Text {
+  title = situation(game).title
+  seconds = game.judge.jam_ticks / ticks_per_second
+  if game.judge.verdict is :no_jam {
+    title
+  } else {
+    "{title} {seconds / 60}:{(seconds % 60).zero_pad(2)}"
+  }
+}
+
+pub fn advice(game: Game) -> Text {
+  count = game.road.cars.size
+  if traffic.even_speed(count) < from_kmh(crawl_kmh) {
+    return "This many cars can only crawl. Remove some with -."
+  }
+
+  if count == 1 { return "The road is all yours. Add traffic with +." }
+  match situation(game) {
+    :flowing => "Tap space to brake, and watch what happens behind you."
+    :rippling => "Watch the cars behind you. Will it fade, or grow?"
+    :crawling => "A crawl doesn't count. Ease everyone above {crawl_kmh} km/h with ↑."
+    :jammed => "Hold a pace of about {patient_kmh(count)} km/h, and let a long gap open."
+    :easing => "The queue has gone. Hold your pace while the ripples fade."
+    :smoothing => "That's it. Keep it steady for ten seconds."
+    :cleared => "Well driven! Ease back up with ↑, or brake for another."
+  }
+}
+
+// A pace that settles this many cars. For the heaviest traffic it's a crawl, to be eased up from.
+table patient_kmh(count: Int) -> Int {
+  1..=24  => 30
+  25..=29 => 26
+  else    => 16
+}

@@ -1,0 +1,77 @@
+// The readings, which sit in the middle of the loop if there's room.
+import extra/tui { Frame, Run, Style }
+import ./game { Game }
+import ./judge { ticks_to_clear }
+import ./palette
+import ./units { meter, to_kmh }
+
+const label_width = 8
+const value_width = 12
+
+// Whether a loop of this size has room inside it.
+pub fn fits(columns: Int, rows: Int) -> Bool { columns >= 40 and rows >= 19 }
+
+pub fn draw(edit frame: Frame, game: Game) {
+  lines = readings(game)
+  left = (frame.columns - label_width - value_width) / 2
+  top = (frame.rows - lines.size) / 2
+  for index, line in lines { frame.put_row(left, top + index, line) }
+}
+
+// For a small terminal.
+pub fn one_line(game: Game) -> Text {
+  speed = to_kmh(game.road.your_car().speed)
+  "{speed} km/h  pace {game.pedals.pace_kmh}  gap {your_gap(game)}  cars {game.road.cars.size}"
+}
+
+fn readings(game: Game) -> List<List<Run>> {
+  speed = game.road.your_car().speed
+  (slowest, fastest) = judge.speed_range(game.road)
+  full = if game.road.has_room() { "" } else { " (full)" }
+  [
+    reading("speed", "{to_kmh(speed)} km/h", Style { color: palette.of_speed(speed), bold: true }),
+    if game.pedals.is_braking() {
+      reading("pace", "BRAKING", Style { color: palette.red, bold: true })
+    } else {
+      reading("pace", "{game.pedals.pace_kmh} km/h", Style { color: palette.yours, bold: true })
+    },
+    reading("gap", your_gap(game)),
+    [],
+    reading("cars", "{game.road.cars.size}{full}"),
+    reading("traffic", "{to_kmh(slowest)}-{to_kmh(fastest)} km/h"),
+    if game.judge.verdict is :no_jam { [] } else { smooth_bar(game.judge.smooth_ticks) },
+    [],
+    legend(),
+  ]
+}
+
+fn your_gap(game: Game) -> Text { "{game.road.ahead_of(0).gap / meter} m" }
+
+fn reading(name: Str, value: Str, style: Style = Style {}) -> List<Run> {
+  [label(name), Run { text: value.pad_start(value_width), style }]
+}
+
+fn label(name: Str) -> Run {
+  Run { text: name.pad_end(label_width), style: palette.muted_text }
+}
+
+// This fills up as the jam gets closer to being cleared.
+fn smooth_bar(ticks: Size) -> List<Run> {
+  filled = min(ticks, ticks_to_clear) * value_width / ticks_to_clear
+  [
+    label("smooth"),
+    Run { text: "█".repeat(filled), style: Style { color: palette.green } },
+    Run { text: "░".repeat(value_width - filled), style: palette.muted_text },
+  ]
+}
+
+fn legend() -> List<Run> {
+  swatches = [0, 10, 20, 30, 40, 50, 60].map(kmh => Run {
+    text: "■",
+    style: Style { color: palette.of_kmh(kmh) },
+  })
+
+  [Run { text: "stopped ", style: palette.muted_text }]
+    + swatches
+    + [Run { text: " fast", style: palette.muted_text }]
+}
