@@ -17,3 +17,17 @@
 5. Patient driving really dissolves the jam.
 6. My car is always on the road, and adding or removing traffic moves no other car.
 7. Nothing moves while the game is paused.
+
+## Other rules that a player would notice
+- The loop is 396 m long, and starts with 22 cars at 50 km/h. Nothing is random.
+- Your pace goes from 0 to 80 km/h in steps of 2. Your car brakes by itself rather than hit the one
+  ahead, so a high pace only makes you tailgate. The others never want more than 70 km/h.
+- A jam begins when any other driver is below 15 km/h, even if you led them there gently.
+- "Jam cleared" stays up while the traffic stays smooth, with the time that it took.
+- A new car takes the middle of the longest gap, which may be yours. If no gap leaves it a meter at
+  each end, nothing is added, and the count of cars says "full".
+- Removing takes the most hemmed in car, down to yours alone. Thinning the traffic is a fair way to
+  clear a jam, and light traffic sheds one by itself.
+- With 34 cars or more, even traffic is a crawl, so no jam can be cleared. The status line says so.
+- Keys work during a pause. A tap of the brakes takes effect when the game goes on.
+- If the terminal can't keep up, the game slows down, and doesn't skip ahead.
