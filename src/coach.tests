@@ -12,7 +12,7 @@ test "a player who does as the coach says clears the jam within three minutes" {
 
   for _ in 0..90 {
     match situation(game) {
-      :cleared => return
+      :cleared => break
       :jammed => while game.pedals.pace_kmh > patient_kmh(count) { game.pedals.slow_down() }
       :crawling => if game.pedals.pace_kmh < crawl_kmh { game.pedals.speed_up() }
       else => {}
