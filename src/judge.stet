@@ -85,7 +85,7 @@ pub fn Judge.watch(edit self, road: Road) {
 
   // A jam ends in only one way, and does end then.
   claim if old @verdict is :jammed {
-    @verdict == if @smooth_ticks >= ticks_to_clear { Verdict.cleared } else { Verdict.jammed }
+    @verdict == if @smooth_ticks >= 200 { Verdict.cleared } else { Verdict.jammed }
   }
 
   // There's no credit without a jam.
