@@ -1,6 +1,6 @@
 // The whole state of a game, and what the player can do to it. It knows nothing of the screen.
 import ./history { History }
-import ./judge { Judge }
+import ./judge { Judge, Verdict }
 import ./pedals { Pedals }
 import ./road { Road, has_one_more, tail_ahead }
 import ./traffic
@@ -15,13 +15,42 @@ pub type Game {
   // The judge's verdict is about the cars that are really on the road.
   claim if @judge.smooth_ticks > 0 { judge.moves_smoothly(@road.cars) }
 
-pub fn Game.new() -> Game { Game { road: traffic.flowing_road(traffic.starting_cars) } }
+  // Only time settles a jam. No other method, even one that's added later, can end one, start one
+  // or earn the credit for one.
+  claim every method except [tick] {
+    (@judge.verdict is :jammed) == (old @judge.verdict is :jammed)
+      and if @road.cars == old @road.cars {
+        identical(@judge, old @judge)
+      } else {
+        @judge.smooth_ticks == 0
+          and @judge.jam_ticks == old @judge.jam_ticks
+          and @judge.seen == old @judge.seen
+      }
+  }
+
+pub fn Game.new() -> Game {
+  claim result.judge.verdict is :no_jam and result.judge.smooth_ticks == 0
+
+  Game { road: traffic.flowing_road(traffic.starting_cars) }
+}
 
 pub fn Game.tick(edit self) {
   claim if old @is_paused { identical(self, old self) }
 
-  // The judge sees every tick.
-  claim if not old @is_paused { @judge.seen == old @judge.seen + [@road.cars] }
+  // The judge sees every tick, and counts the smooth ones.
+  claim if not old @is_paused {
+    @judge.seen == old @judge.seen + [@road.cars]
+      and @judge.smooth_ticks
+        == if judge.moves_smoothly(@road.cars) { old @judge.smooth_ticks + 1 } else { 0 }
+  }
+
+  // A jam ends at the 200th smooth tick on end, no sooner and no later, and is then cleared.
+  claim if old @judge.verdict is :jammed {
+    @judge.verdict == if @judge.smooth_ticks >= 200 { Verdict.cleared } else { Verdict.jammed }
+  }
+
+  // There's no credit without a jam.
+  claim if old @judge.verdict is :no_jam { @judge.verdict is not :cleared }
 
   claim @road.cars.size == (old @road).cars.size
   claim every index, was in (old @road).cars {

@@ -30,6 +30,7 @@ pub type Judge {
 }
   claim was_smooth_for(@seen, @smooth_ticks)
   claim if @verdict is :cleared { @smooth_ticks >= ticks_to_clear }
+  claim if @verdict is :jammed { @smooth_ticks < ticks_to_clear }
 
 spec fn was_smooth_for(seen: [List<Car>], ticks: Int) -> Bool {
   ticks <= seen.size and every tick in seen.size - ticks..seen.size { moves_smoothly(seen[tick]) }

@@ -4,6 +4,7 @@ import extra/tui { Color, Run, Style }
 import ./coach { Mood }
 import ./dashboard
 import ./game { Game }
+import ./judge { Verdict }
 import ./palette { muted_text }
 import ./ring_view
 import ./trace_view
@@ -21,6 +22,12 @@ const key_names = [
 
 // This runs again after every key or timer, so it changes the game only inside a handler.
 pub fn show(edit game: Game) {
+  // Short of starting again, a jam lasts until the 200th smooth tick, whatever is pressed.
+  claim if old game.judge.verdict is :jammed and not (is_typed("rR") returned true) {
+    game.judge.verdict
+      == if game.judge.smooth_ticks >= 200 { Verdict.cleared } else { Verdict.jammed }
+  }
+
   handle_keys(edit game)
   if not game.is_paused and ui.every("tick", tick_time) { game.tick() }
 
