@@ -4,6 +4,7 @@ import extra/tui { Color, Frame, Style }
 import ./dots { Dots }
 import ./palette
 import ./road { Car, Road, car_length, ring_length }
+import ./units { meter }
 
 // The shortest step that can't skip a dot.
 const stroke = 0.3
@@ -88,10 +89,19 @@ fn draw_curbs(edit frame: Frame, track: Track) {
   curbs.draw(edit frame)
 }
 
-// A car is an upright square, since a turned shape flickers at this grain. It's a little shorter
-// than the real car, so that those in a queue stay apart even on a diagonal.
+// The side of the largest square that keeps cars a meter apart from running together, unless even
+// the smallest can't. The worst case is a diagonal, where they're a whole side apart one way, and
+// need a clear dot between them the other.
+fn Track.car_side(self) -> Int {
+  spacing = @scale(car_length + meter)
+  var side = 1
+  while F64(side + 1).hypot(F64(side + 2)) <= spacing { side += 1 }
+  side
+}
+
+// A car is an upright square, since a turned shape flickers at this grain.
 fn plot_car(edit cars: Dots, track: Track, car: Car, color: Color) {
-  side = max(whole(track.scale(car_length) * 0.85), 1)
+  side = track.car_side()
   (x, y) = track.point(center_of(track, car), 0.0)
   left = whole(x * 2.0 - F64(side) + 0.5)
   top = whole(y - F64(side) / 2.0 + 0.5)
