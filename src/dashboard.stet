@@ -8,8 +8,10 @@ import ./units { meter, to_kmh }
 const label_width = 8
 const value_width = 12
 
-// Whether a loop of this size has room inside it.
-pub fn fits(columns: Int, rows: Int) -> Bool { columns >= 40 and rows >= 19 }
+// Whether a loop of this size has room inside it, with the YOU tag passing between the two.
+pub fn fits(columns: Int, rows: Int) -> Bool {
+  (columns >= 48 and rows >= 19) or (columns >= 40 and rows >= 24)
+}
 
 pub fn draw(edit frame: Frame, game: Game) {
   lines = readings(game)

@@ -105,3 +105,31 @@ test "the game can be drawn at any size, and a small screen keeps the readings" 
     }
   }
 }
+
+test "the ring and its tag never cover a reading, even where the dashboard only just fits" {
+  (size, has_dashboard) = each(
+    ((64, 22), false),
+    ((66, 26), false),
+    ((76, 22), false),
+    ((80, 20), false),
+    ((64, 27), true),
+    ((66, 27), true),
+    ((77, 21), true),
+    ((77, 22), true),
+    ((80, 24), true),
+  )
+
+  var player = Player { session: ui.Session.new(size) }
+  player.game.pedals.tap_brakes()
+  for _ in 0..60 { player.game.tick() }
+
+  // A lap and a half, in steps of about three meters.
+  for _ in 0..250 {
+    for _ in 0..5 { player.game.tick() }
+    var alone = Frame.new((40, 19))
+    dashboard.draw(edit alone, player.game)
+    screen = player.frame().text()
+    readings = if has_dashboard { alone.text() } else { dashboard.one_line(player.game) }
+    for line in readings.lines() { expect screen.contains(line.trim()) }
+  }
+}
