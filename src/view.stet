@@ -28,6 +28,14 @@ pub fn show(edit game: Game) {
       == if game.judge.smooth_ticks >= 200 { Verdict.cleared } else { Verdict.jammed }
   }
 
+  // A pause stops the cars and the judge's clocks, unless the player changes the traffic.
+  claim if old game.is_paused and game.is_paused {
+    (game.road.cars == old game.road.cars and identical(game.judge, old game.judge))
+      or is_typed("+=") returned true
+      or is_typed("-_") returned true
+      or is_typed("rR") returned true
+  }
+
   handle_keys(edit game)
   if not game.is_paused and ui.every("tick", tick_time) { game.tick() }
 

@@ -62,6 +62,88 @@ test "nothing moves during a pause, and no time is made up afterward" {
   expect player.game.road.cars == unpaused.game.road.cars
 }
 
+test "a tap of the brakes during a pause takes its full effect when the game goes on" {
+  key = each(" ", "b")
+  var player = after_pressing("p{key}"), unpaused = after_pressing(key)
+  player.wait(3s)
+  expect player.sees("BRAKING") and player.game.road.cars == Game.new().road.cars
+  player.press("p")
+  player.wait(2s)
+  unpaused.wait(2s)
+  expect player.sees("speed         0 km/h") and player.game.road.cars == unpaused.game.road.cars
+}
+
+test "if the terminal falls behind, the game doesn't skip ahead" {
+  var player = after_pressing(""), prompt = after_pressing("")
+  player.session.advance(5s)
+  _ = player.frame()
+  player.wait(1s)
+  prompt.wait(1s + tick_time)
+  expect player.game.road.cars == prompt.game.road.cars
+}
+
+type Action = brake | faster | slower | add | remove | pause | restart | nothing
+
+table keys_for(action: Action) -> List<Text> {
+  :brake   => [" ", "b", "B"]
+  :faster  => [up, "w", "W"]
+  :slower  => [down, "s", "S"]
+  :add     => ["+", "="]
+  :remove  => ["-", "_"]
+  :pause   => ["p", "P"]
+  :restart => ["r", "R"]
+  :nothing => ["x", "\r", "\x1b[C"]
+}
+
+// Presses the key and lets some ticks go by, in the view and in a model that has no view.
+fn Player.play(edit self, edit model: Game, action: Action, key: Str, ticks: Int) {
+  match action {
+    :brake => model.pedals.tap_brakes()
+    :faster => model.pedals.speed_up()
+    :slower => model.pedals.slow_down()
+    :add => model.add_car()
+    :remove => model.remove_car()
+    :pause => model.is_paused = not model.is_paused
+    :restart => model = Game.new()
+    :nothing => {}
+  }
+
+  for _ in 0..ticks { model.tick() }
+  @press(key)
+  @wait(tick_time * ticks)
+}
+
+fn is_same(game: Game, other: Game) -> Bool {
+  (game.road, game.pedals, game.is_paused, game.history)
+      == (other.road, other.pedals, other.is_paused, other.history)
+    and (game.judge.verdict, game.judge.jam_ticks, game.judge.smooth_ticks)
+      == (other.judge.verdict, other.judge.jam_ticks, other.judge.smooth_ticks)
+}
+
+test "each key does its one job, in a jam or out of one, paused or not" {
+  var model = Game.new()
+  if each(false, true) { model.pedals.tap_brakes() }
+  for _ in 0..100 { model.tick() }
+  model.is_paused = each(false, true)
+
+  var player = Player { game: model }
+  action = each(Action.all)
+  player.play(edit model, action, each(keys_for(action)), 3)
+  expect is_same(player.game, model)
+}
+
+type Turn { action: Action, ticks: FewTicks }
+type FewTicks = Int where 0 <= it <= 4
+type Turns = List<Turn> where it.size <= 30
+
+test "any run of keys plays the same game as a model with no view" (turns: Turns) {
+  var player = after_pressing(""), model = Game.new()
+  for turn in turns {
+    player.play(edit model, turn.action, keys_for(turn.action)[0], turn.ticks)
+    expect is_same(player.game, model)
+  }
+}
+
 test "r starts again" {
   var player = after_pressing(" s")
   player.wait(3s)
