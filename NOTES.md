@@ -28,6 +28,8 @@
   each end, nothing is added, and the count of cars says "full".
 - Removing takes the most hemmed in car, down to yours alone. Thinning the traffic is a fair way to
   clear a jam, and light traffic sheds one by itself.
-- With 34 cars or more, even traffic is a crawl, so no jam can be cleared. The status line says so.
+- With 35 cars or more, the traffic can only crawl, so no jam can be cleared. With 34, one can be,
+  but only by creeping up to tailgate, which leaves the others just enough room. The status line says
+  which it is, and suggests removing cars.
 - Keys work during a pause. A tap of the brakes takes effect when the game goes on.
 - If the terminal can't keep up, the game slows down, and doesn't skip ahead.

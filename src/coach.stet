@@ -45,9 +45,13 @@ pub fn headline(game: Game) -> Text {
 }
 
 pub fn advice(game: Game) -> Text {
+  if traffic.must_crawl(game.road) { return "This many cars can only crawl. Remove some with -." }
+
+  // Evenly spaced, these would crawl too. They can flow only while you tailgate, and not for long.
   count = game.road.cars.size
-  if traffic.even_speed(count) < from_kmh(crawl_kmh) {
-    return "This many cars can only crawl. Remove some with -."
+  is_marginal = traffic.even_speed(count) < from_kmh(crawl_kmh)
+  if is_marginal and situation(game) is not :smoothing | :cleared {
+    return "This many cars can barely beat a crawl. Remove one with -."
   }
 
   if count == 1 { return "The road is all yours. Add traffic with +." }

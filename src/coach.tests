@@ -29,7 +29,11 @@ test "the coach says when there are too many cars to win" {
   while game.road.cars.size < 33 { game.add_car() }
   expect not advice(game).contains("Remove")
   game.add_car()
-  expect advice(game).contains("Remove")
+  expect advice(game) == "This many cars can barely beat a crawl. Remove one with -."
+  while game.road.has_room() {
+    game.add_car()
+    expect advice(game) == "This many cars can only crawl. Remove some with -."
+  }
 }
 
 test "an even crawl is called a crawl, and the jam's clock keeps running" {

@@ -1,4 +1,5 @@
 // These tests play whole games.
+import ./coach
 import ./road { car_length, ring_length }
 import ./units { ticks_per_second }
 
@@ -54,7 +55,7 @@ test "with up to 31 cars, one steady pace clears a jam from a standstill" {
 }
 
 // Evenly spaced, 34 cars would be crawling.
-test "with any number of cars that can flow, settling at a crawl and then easing up clears a jam" {
+test "with up to 33 cars, settling at a crawl and then easing up clears a jam" {
   var game = jammed_game_of(each(1..=33))
   game.set_pace(16)
   game.run(120)
@@ -66,6 +67,83 @@ test "with any number of cars that can flow, settling at a crawl and then easing
 
   game.run(60)
   expect game.judge.verdict == :cleared
+}
+
+// Switches between 26 and 24 km/h, to average a speed that the pedals can't hold.
+fn Game.feather(edit self, times: Int, fast_ticks: Int, slow_ticks: Int) {
+  for _ in 0..times {
+    @set_pace(26)
+    for _ in 0..fast_ticks { @tick() }
+    @set_pace(24)
+    for _ in 0..slow_ticks { @tick() }
+  }
+}
+
+// Settles the traffic at a crawl, and then creeps up on the car ahead too gently to start a wave.
+fn Game.creep_up(edit self) {
+  for kmh in [16, 16, 16, 18, 20, 22, 24] {
+    @set_pace(kmh)
+    @run(60)
+  }
+
+  @feather(30, 10, 10)
+  @feather(30, 7, 5)
+  @set_pace(26)
+}
+
+test "with 34 cars, tailgating can just clear a jam, and the coach says so" {
+  var game = jammed_game_of(34)
+  game.creep_up()
+  game.run(5)
+  expect game.judge.verdict == :jammed and coach.advice(game).starts_with("That's it")
+  game.run(6)
+  expect game.judge.verdict == :cleared and coach.advice(game).starts_with("Well driven")
+  expect game.road.ahead_of(0).gap < 4000
+}
+
+test "with 35 cars or more, the same driving never beats a crawl" {
+  var game = jammed_game_of(each(35, 36, 40, 44))
+  game.creep_up()
+  for _ in 0..60 * ticks_per_second {
+    game.tick()
+    expect game.judge.verdict == :jammed and game.judge.smooth_ticks == 0
+  }
+}
+
+type Crowd = Int where 35 <= it <= 44
+type Stint { kmh: Kmh, ticks: Few }
+
+// This is the best start that a crowd could have: already at speed, with no wave to calm. Slowing
+// from 80 km/h to a crawl takes it about three seconds, and clearing a jam would take ten.
+test "35 cars or more can't stay smooth for four seconds, from any speed or gap of yours" (
+  count: Crowd,
+  kmh: Kmh,
+  your_gap: Few,
+  stints: List<Stint>,
+) {
+  var game = Game { road: moving_road(count, your_gap * 500, kmh) }
+  for stint in [Stint { kmh, ticks: 20 }] + stints + List.filled(10, Stint { kmh: 26, ticks: 20 }) {
+    game.set_pace(stint.kmh)
+    for _ in 0..stint.ticks {
+      game.tick()
+      expect game.judge.smooth_ticks < 4 * ticks_per_second
+    }
+  }
+}
+
+// The others share evenly the road that your gap leaves them.
+fn moving_road(count: Size, your_gap: Int, kmh: Int) -> Road {
+  var road = Road.new(count, 0)
+  spacing = (ring_length - your_gap - car_length) / (count - 1)
+  for _ in 0..100 {
+    road.advance(List.filled_by(count, index => {
+      goal = 20_000 + if index == 0 { 0 } else { your_gap + car_length + (index - 1) * spacing }
+      units.Speed(min((goal - road.cars[index].nose) * ticks_per_second, units.top_speed))
+    }))
+  }
+
+  road.advance(List.filled(count, units.from_kmh(kmh)))
+  road
 }
 
 test "changing the traffic starts the count of smooth seconds again" {

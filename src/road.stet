@@ -115,10 +115,34 @@ fn Road.roomiest(self) -> Size {
   best
 }
 
-spec fn gap_at(cars: [Car], index: Int) -> Int {
+pub spec fn gap_at(cars: [Car], index: Int) -> Int {
   require 0 <= index < cars.size
 
   tail_ahead(cars, index) - cars[index].nose
+}
+
+// The gap that each other driver would have if you left none, and they shared the road evenly.
+pub fn Road.even_share(self) -> Size {
+  require @cars.size >= 2
+  claim result == (ring_length - @cars.size * car_length) / (@cars.size - 1)
+
+  // However the cars are really spaced, one of those drivers has no more than that.
+  claim any index in 1..@cars.size { gap_at(@cars, index) <= result }
+
+  share = (ring_length - @cars.size * car_length) / (@cars.size - 1)
+  proof gaps_add_up(@cars, @cars.size - 1, -1)
+  proof gaps_add_up(@cars, @cars.size - 1, share)
+  share
+}
+
+// If the drivers from the second to `last` each have more than `gap`, they take up this much road.
+proof fn gaps_add_up(cars: [Car], last: Int, gap: Int) {
+  require 1 <= last < cars.size
+  claim if every index in 1..=last { gap_at(cars, index) > gap } {
+    tail_ahead(cars, last) + car_length - cars[1].nose >= last * (gap + 1 + car_length)
+  }
+
+  if last > 1 { gaps_add_up(cars, last - 1, gap) }
 }
 
 pub fn Road.has_room(self) -> Bool {

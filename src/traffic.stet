@@ -1,8 +1,9 @@
 // Puts the drivers on the road.
 import ./driver
+import ./judge { crawl_kmh }
 import ./pedals { Pedals }
-import ./road { Ahead, Road, car_length, ring_length, tail_ahead }
-import ./units { Speed, ticks_per_second }
+import ./road { Ahead, Road, car_length, gap_at, ring_length, tail_ahead }
+import ./units { Speed, from_kmh, ticks_per_second }
 
 // As many as in Sugiyama's experiment, which first made a phantom jam on a real ring.
 pub const starting_cars = 22
@@ -12,6 +13,20 @@ pub fn even_speed(count: Size) -> Speed {
   require 1 <= count <= ring_length / car_length
 
   driver.comfortable_speed(ring_length / count - car_length)
+}
+
+// Whether there are too many cars to beat a crawl, even if you tailgate to give the others room.
+pub fn must_crawl(road: Road) -> Bool {
+  claim result == (road.cars.size >= 35)
+
+  // However they're spaced, some other driver is too close to be content with 25 km/h.
+  claim if result {
+    any index in 1..road.cars.size {
+      driver.comfortable_speed(gap_at(road.cars, index)) * 3600 < 25_000_000
+    }
+  }
+
+  road.cars.size > 1 and driver.comfortable_speed(road.even_share()) < from_kmh(crawl_kmh)
 }
 
 pub fn flowing_road(count: Size) -> Road { Road.new(count, even_speed(count)) }
