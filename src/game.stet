@@ -71,15 +71,21 @@ pub fn Game.tick(edit self) {
 }
 
 pub fn Game.add_car(edit self) {
-  claim @road.cars == old @road.cars
-    or (has_one_more(@road.cars, old @road.cars) and @judge.smooth_ticks == 0)
+  claim if (old @road).has_room() {
+    has_one_more(@road.cars, old @road.cars) and @judge.smooth_ticks == 0
+  } else {
+    @road.cars == old @road.cars
+  }
 
   if @road.add_car() { @judge.start_count_again() }
 }
 
 pub fn Game.remove_car(edit self) {
-  claim @road.cars == old @road.cars
-    or (has_one_more(old @road.cars, @road.cars) and @judge.smooth_ticks == 0)
+  claim if old @road.cars.size > 1 {
+    has_one_more(old @road.cars, @road.cars) and @judge.smooth_ticks == 0
+  } else {
+    @road.cars == old @road.cars
+  }
 
   if @road.remove_car() { @judge.start_count_again() }
 }

@@ -146,7 +146,8 @@ proof fn gaps_add_up(cars: [Car], last: Int, gap: Int) {
 }
 
 pub fn Road.has_room(self) -> Bool {
-  claim result == any index in 0..@cars.size { gap_at(@cars, index) >= joining_gap }
+  // That's 4.5 m for the car, and a meter at each end.
+  claim result == any index in 0..@cars.size { gap_at(@cars, index) >= 6500 }
 
   @ahead_of(@roomiest()).gap >= joining_gap
 }
@@ -155,6 +156,9 @@ pub fn Road.has_room(self) -> Bool {
 pub fn Road.add_car(edit self) -> Bool {
   claim result == (old self).has_room()
   claim if result { has_one_more(@cars, old @cars) } else { @cars == old @cars }
+  claim if result {
+    any added in 1..@cars.size { splits_longest_gap(@cars, old @cars, added) }
+  }
 
   if not @has_room() { return false }
   behind = @roomiest()
@@ -162,17 +166,39 @@ pub fn Road.add_car(edit self) -> Bool {
   nose = @cars[behind].nose + (ahead.gap + car_length) / 2
   @cars.insert(behind + 1, Car { nose, speed: (@cars[behind].speed + ahead.speed) / 2 })
   prove old @cars == @cars[..behind + 1] + @cars[behind + 2..]
+  prove splits_longest_gap(@cars, old @cars, behind + 1)
   true
+}
+
+// The car at `added` is new. It's in the middle of the longest gap, with a meter clear at each end.
+spec fn splits_longest_gap(more: [Car], fewer: [Car], added: Int) -> Bool {
+  require 1 <= added < more.size
+
+  more.size == fewer.size + 1
+    and fewer == more[..added] + more[added + 1..]
+    and 1000 <= gap_at(more, added - 1) <= gap_at(more, added) <= gap_at(more, added - 1) + 1
+    and every index in 0..fewer.size { gap_at(fewer, index) <= gap_at(fewer, added - 1) }
 }
 
 // Removes the car that leaves the shortest hole, and returns false if there's only yours.
 pub fn Road.remove_car(edit self) -> Bool {
   claim result == (old @cars.size > 1)
   claim if result { has_one_more(old @cars, @cars) } else { @cars == old @cars }
+  claim if result {
+    any gone in 1..(old @cars).size {
+      @cars == (old @cars)[..gone] + (old @cars)[gone + 1..]
+        and every other in 1..(old @cars).size {
+          hole_at(old @cars, gone) <= hole_at(old @cars, other)
+        }
+    }
+  }
 
   if @cars.size == 1 { return false }
   var tightest = 1
   for index in 2..@cars.size {
+    invariant 1 <= tightest < index
+    invariant every other in 1..index { hole_at(@cars, tightest) <= hole_at(@cars, other) }
+
     if @room_around(index) < @room_around(tightest) { tightest = index }
   }
 
@@ -182,8 +208,16 @@ pub fn Road.remove_car(edit self) -> Bool {
 
 fn Road.room_around(self, index: Size) -> Int {
   require 1 <= index < @cars.size
+  claim result == hole_at(@cars, index) - car_length
 
   @ahead_of(index - 1).gap + @ahead_of(index).gap
+}
+
+// The gap that there would be if this car were gone.
+spec fn hole_at(cars: [Car], index: Int) -> Int {
+  require 1 <= index < cars.size
+
+  tail_ahead(cars, index) - cars[index - 1].nose
 }
 
 // The two have the same cars at the same places and speeds, but for one that isn't yours.
