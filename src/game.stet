@@ -52,6 +52,15 @@ pub fn Game.tick(edit self) {
   // There's no credit without a jam.
   claim if old @judge.verdict is :no_jam { @judge.verdict is not :cleared }
 
+  // A jam begins as soon as another driver is held up, and not otherwise.
+  claim if not old @is_paused and old @judge.verdict is not :jammed {
+    (@judge.verdict is :jammed) == judge.holds_someone_up(@road.cars)
+  }
+
+  claim if old @judge.verdict is :cleared {
+    (@judge.verdict is :cleared) == judge.moves_smoothly(@road.cars)
+  }
+
   claim @road.cars.size == (old @road).cars.size
   claim every index, was in (old @road).cars {
     was.nose <= @road.cars[index].nose <= tail_ahead((old @road).cars, index)

@@ -75,7 +75,16 @@ pub fn flow(road: Road) -> Flow {
 }
 
 // Your own braking isn't a jam until it holds somebody up.
-pub fn has_queue(road: Road) -> Bool { road.cars[1..].any(car => car.speed < from_kmh(jam_kmh)) }
+pub fn has_queue(road: Road) -> Bool {
+  claim result == holds_someone_up(road.cars)
+
+  road.cars[1..].any(car => car.speed < from_kmh(jam_kmh))
+}
+
+// Some other driver is below 15 km/h.
+pub spec fn holds_someone_up(cars: [Car]) -> Bool {
+  any index in 1..cars.size { cars[index].speed * 3600 < 15_000_000 }
+}
 
 pub fn Judge.new() -> Judge { Judge {} }
 
@@ -91,6 +100,20 @@ pub fn Judge.watch(edit self, road: Road) {
 
   // There's no credit without a jam.
   claim if old @verdict is :no_jam { @verdict is not :cleared }
+
+  // A jam begins in only one way, and the credit for the last one lasts while the flow does.
+  claim if old @verdict is not :jammed { (@verdict is :jammed) == holds_someone_up(road.cars) }
+  claim if old @verdict is :cleared { (@verdict is :cleared) == moves_smoothly(road.cars) }
+
+  // The clock runs only during a jam, and each new jam resets it.
+  claim @jam_ticks
+    == if old @verdict is :jammed {
+      old @jam_ticks + 1
+    } else if @verdict is :jammed {
+      0
+    } else {
+      old @jam_ticks
+    }
 
   @seen = proof_only(@seen + [road.cars])
   @smooth_ticks = if flow(road) is :smooth { @smooth_ticks + 1 } else { 0 }
