@@ -19,6 +19,11 @@ pub table Situation | title: Str    | mood: Mood {
 pub fn situation(game: Game) -> Situation {
   claim (result is :cleared) == (game.judge.verdict is :cleared)
 
+  // The words that the player reads never promise more than the traffic shows.
+  claim (result.title == "JAM CLEARED") == (game.judge.verdict is :cleared)
+  claim (result.mood is :good)
+    == (game.judge.verdict is not :jammed and judge.moves_smoothly(game.road.cars))
+
   classify(game.judge.verdict, judge.flow(game.road), judge.has_queue(game.road))
 }
 
