@@ -22,3 +22,18 @@ pub table of_kmh(kmh: Int) -> Color {
 }
 
 pub fn of_speed(speed: Speed) -> Color { of_kmh(to_kmh(speed)) }
+
+test "colors run from red to green, leave orange at 25 km/h, and are never your car's" {
+  var last_greenness = -5
+  for kmh in 0..=units.top_kmh {
+    // These are levels from 0 to 5, in the terminal's cube of colors.
+    :numbered(number) = of_speed(units.from_kmh(kmh)) else panic("it isn't one of the 256")
+    (red_level, green_level) = ((Int(number) - 16) / 36, (Int(number) - 16) / 6 % 6)
+    greenness = green_level - red_level
+    expect greenness >= last_greenness and :numbered(number) != yours
+    expect (greenness <= -3) == (kmh < 25)
+    last_greenness = greenness
+  }
+
+  expect of_speed(0) == red and last_greenness == 5
+}

@@ -30,3 +30,61 @@ test "a jam is an unbroken red stripe that drifts backward" {
     List.filled_by(20, row => column_of(frame, row, palette.red) else panic("no red in row {row}"))
   expect columns.reversed().is_sorted() and columns[0] - columns[19] >= 10
 }
+
+// The dots of a braille cell, as Unicode numbers them: across, down and bit.
+const braille_dots: [(Int, Int, Int)] = [
+  (0, 0, 1),
+  (0, 1, 2),
+  (0, 2, 4),
+  (1, 0, 8),
+  (1, 1, 16),
+  (1, 2, 32),
+  (0, 3, 64),
+  (1, 3, 128),
+]
+
+// Each lit dot of the picture, and the color of its cell.
+fn lit_dots(frame: Frame) -> Map<(Int, Int), tui.Color> {
+  var lit = Map<(Int, Int), tui.Color>()
+  for row, runs in frame.runs() {
+    var column = 0
+    for run in runs {
+      for glyph in run.text.chars {
+        for (x, y, bit) in braille_dots {
+          if glyph != ' ' and (Int(glyph) & bit) != 0 {
+            lit[(2 * column + x, 4 * row + y)] = run.style.color
+          }
+        }
+
+        column += 1
+      }
+    }
+  }
+
+  lit
+}
+
+test "the trace has a dot for every car at each moment, and a cell shows you or its slowest car" {
+  var game = Game.new(), marks = List<(Int, Int, Car)>(), yours = Set<(Int, Int)>()
+  game.pedals.tap_brakes()
+
+  // At 80 dots across there's a line for every 8 ticks, and the last 80 lines fit.
+  for line in -20..80 {
+    for _ in 0..8 { game.tick() }
+    if line < 0 { continue }
+    for index, car in game.road.cars {
+      x = car.nose % ring_length * 80 / ring_length
+      marks.push((x, line, car))
+      if index == 0 { yours.add((x / 2, line / 4)) }
+    }
+  }
+
+  lit = lit_dots(trace_after(game, 0))
+  expect Set.of(lit.keys()) == Set.of(marks.map(((x, y, _)) => (x, y)))
+  for (x, y), color in lit {
+    in_cell = marks.filter(mark => (mark.0 / 2, mark.1 / 4) == (x / 2, y / 4))
+    slowest = in_cell.map(mark => mark.2.speed).sorted()[0]
+    expect color
+      == if yours.has((x / 2, y / 4)) { palette.yours } else { palette.of_speed(slowest) }
+  }
+}

@@ -215,3 +215,23 @@ test "the ring and its tag never cover a reading, even where the dashboard only 
     for line in readings.lines() { expect screen.contains(line.trim()) }
   }
 }
+
+test "the screen shows the ring and the trace of the game as it is now" {
+  var player = after_pressing(" ")
+  player.wait(each(1s, 8s))
+  var ring = Frame.new((50, 22)), chart = Frame.new((27, 20))
+  dashboard.draw(edit ring, player.game)
+  ring_view.draw(edit ring, player.game.road)
+  trace_view.draw(edit chart, player.game.history)
+
+  screen = player.frame().text().lines().map(line => copy line)
+  for row, line in ring.text().lines() { expect screen[row + 1].starts_with(line) }
+  for row, line in chart.text().lines() { expect screen[row + 2].contains("│{line}") }
+}
+
+test "the headline turns from green through amber to red" {
+  (time, color) = each((0s, palette.green), (1s, palette.amber), (5s, palette.red))
+  var player = after_pressing(" ")
+  player.wait(time)
+  expect player.frame().runs()[0][0].style.color == color
+}
