@@ -38,6 +38,8 @@ pub fn follow(speed: Speed, ahead: Ahead) -> Speed uses nothing {
 
 // The speed at which a driver is content with this gap.
 pub fn comfortable_speed(gap: Size) -> Speed {
+  claim units.to_kmh(result) <= 70
+
   if gap <= standing_gap {
     0
   } else if gap <= cruising_gap {

@@ -158,19 +158,22 @@ type Move = brake | pace(Kmh) | add(Few) | remove(Few) | wait(Few)
 type Kmh = Int where 0 <= it <= 80
 type Few = Int where 1 <= it <= 20
 
+fn Game.play(edit self, move: Move) {
+  match move {
+    :brake => @pedals.tap_brakes()
+    :pace(kmh) => @set_pace(kmh)
+    :add(count) => for _ in 0..count { @add_car() }
+    :remove(count) => for _ in 0..count { @remove_car() }
+    :wait(seconds) => @run(seconds)
+  }
+}
+
 test "whatever is played, the cars go around the loop once, in order and apart" (
   moves: List<Move>,
 ) {
   var game = Game.new()
   for move in moves {
-    match move {
-      :brake => game.pedals.tap_brakes()
-      :pace(kmh) => game.set_pace(kmh)
-      :add(count) => for _ in 0..count { game.add_car() }
-      :remove(count) => for _ in 0..count { game.remove_car() }
-      :wait(seconds) => game.run(seconds)
-    }
-
+    game.play(move)
     places = game.road.cars.map(car => car.place())
     if places.size == 1 { continue }
     spans = List.filled_by(
@@ -179,4 +182,32 @@ test "whatever is played, the cars go around the loop once, in order and apart" 
     )
     expect spans.all(span => span >= car_length) and spans.sum() == ring_length
   }
+}
+
+// The shortest gap at any tick of these moves, and of five more seconds.
+fn closest_call(moves: [Move]) -> Int {
+  var game = Game.new(), closest = ring_length
+  for move in moves + [Move.wait(5)] {
+    :wait(seconds) = move else {
+      game.play(move)
+      continue
+    }
+
+    for _ in 0..seconds * ticks_per_second {
+      game.tick()
+      for index in 0..game.road.cars.size { closest = min(closest, game.road.ahead_of(index).gap) }
+    }
+  }
+
+  closest
+}
+
+// The road would stop a car at the next bumper, but that would look like a crash.
+test "whatever is played, every car brakes in time to leave a gap" (moves: List<Move>) {
+  expect closest_call(moves) > 0
+}
+
+test "a car that's squeezed into moving traffic may lose a little of its meter" {
+  closest = closest_call([:add(1), :brake, :wait(2), :remove(1), :add(5), :wait(2), :add(19)])
+  expect 0 < closest < 1000
 }

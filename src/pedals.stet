@@ -44,3 +44,13 @@ test "the pace stays between a standstill and the top speed" {
   for _ in 0..100 { pedals.slow_down() }
   expect pedals.pace_kmh == 0
 }
+
+test "a tap brakes hard for exactly two seconds, and another tap starts them again" {
+  open_road = Ahead { gap: 300 * meter, speed: units.top_speed }
+  var pedals = Pedals.new()
+  pedals.tap_brakes()
+  for _ in 0..each(0, 30) { _ = pedals.drive(10 * meter, open_road) }
+  pedals.tap_brakes()
+  for _ in 0..40 { expect pedals.drive(10 * meter, open_road) == 9600 }
+  expect pedals.drive(10 * meter, open_road) > 10 * meter and pedals.pace_kmh == 50
+}
