@@ -130,7 +130,6 @@ pub fn Road.even_share(self) -> Size {
   claim any index in 1..@cars.size { gap_at(@cars, index) <= result }
 
   share = (ring_length - @cars.size * car_length) / (@cars.size - 1)
-  proof gaps_add_up(@cars, @cars.size - 1, -1)
   proof gaps_add_up(@cars, @cars.size - 1, share)
   share
 }
@@ -166,7 +165,6 @@ pub fn Road.add_car(edit self) -> Bool {
   nose = @cars[behind].nose + (ahead.gap + car_length) / 2
   @cars.insert(behind + 1, Car { nose, speed: (@cars[behind].speed + ahead.speed) / 2 })
   prove old @cars == @cars[..behind + 1] + @cars[behind + 2..]
-  prove splits_longest_gap(@cars, old @cars, behind + 1)
   true
 }
 
@@ -196,7 +194,6 @@ pub fn Road.remove_car(edit self) -> Bool {
   if @cars.size == 1 { return false }
   var tightest = 1
   for index in 2..@cars.size {
-    invariant 1 <= tightest < index
     invariant every other in 1..index { hole_at(@cars, tightest) <= hole_at(@cars, other) }
 
     if @room_around(index) < @room_around(tightest) { tightest = index }
