@@ -2,7 +2,8 @@
 
 ## Open questions about the spec
 - **How smooth, how fast and for how long?** SPEC.md gives no numbers. A jam is cleared once every
-  car has kept to 25 km/h or more, within 8 km/h of every other, for 10 seconds on end.
+  car has kept to 25 km/h or more, within 8 km/h of every other, for 10 seconds on end. Your gap
+  isn't judged, so tailgating can count, although SPEC.md suggests a generous gap.
 - **What do accelerate and brake mean, when a terminal can't tell that a key is held?** Your car
   holds a pace, which you raise and lower. The brake key is a separate tap of two seconds, after
   which the car returns to its pace.
@@ -23,13 +24,16 @@
 - Your pace goes from 0 to 80 km/h in steps of 2. Your car brakes by itself rather than hit the one
   ahead, so a high pace only makes you tailgate. The others never want more than 70 km/h.
 - A jam begins when any other driver is below 15 km/h, even if you led them there gently.
-- "Jam cleared" stays up while the traffic stays smooth, with the time that it took.
+- "Jam cleared" stays up, with the time that it took, until the traffic stops being smooth or you
+  add or remove a car.
 - A new car takes the middle of the longest gap, which may be yours. If no gap leaves it a meter at
   each end, nothing is added, and the count of cars says "full".
 - Removing takes the most hemmed in car, down to yours alone. Thinning the traffic is a fair way to
   clear a jam, and light traffic sheds one by itself.
 - With 35 cars or more, the traffic can only crawl, so no jam can be cleared. With 34, one can be,
-  but only by creeping up to tailgate, which leaves the others just enough room. The status line says
-  which it is, and suggests removing cars.
+  but only by creeping up to tailgate, which leaves the others just enough room. The status line
+  says which it is, and suggests removing cars.
 - Keys work during a pause. A tap of the brakes takes effect when the game goes on.
+- Where the ring has no room for the dashboard, one line above it has your speed, pace and gap, and
+  the count of cars.
 - If the terminal can't keep up, the game slows down, and doesn't skip ahead.
