@@ -88,3 +88,85 @@ test "alone on the road, you're told how to add traffic" {
   while game.road.cars.size > 1 { game.remove_car() }
   expect advice(game).contains("Add traffic with +")
 }
+
+// The players below know only what the status line says. They look at it every so many ticks, and
+// then have time for so many presses.
+type Reader { look_ticks: LookTicks, presses: Presses = 1 }
+type LookTicks = Int where 1 <= it <= 100
+type Presses = Int where 1 <= it <= 10
+
+fn head_for(edit game: Game, kmh: Int, presses: Int = 40) {
+  for _ in 0..presses {
+    if game.pedals.pace_kmh > kmh {
+      game.pedals.slow_down()
+    } else if game.pedals.pace_kmh < kmh {
+      game.pedals.speed_up()
+    }
+  }
+}
+
+fn Reader.obey(self, edit game: Game) {
+  words = advice(game)
+  if words.cut_text("a pace of ").1 is some(rest) {
+    kmh = rest.trim_prefix("about ").cut(' ').0.to_int() else panic("no pace in: {words}")
+    head_for(edit game, kmh, @presses)
+  } else if words.contains("↑") {
+    game.pedals.speed_up()
+  }
+}
+
+// Plays until a jam is on or off as asked, and returns false if the time runs out first.
+fn Reader.play_until(self, edit game: Game, is_jammed: Bool, minutes: Int) -> Bool {
+  for tick in 0..minutes * 60 * ticks_per_second {
+    if tick % @look_ticks == 0 { @obey(edit game) }
+    game.tick()
+    if (game.judge.verdict is :jammed) == is_jammed { return true }
+  }
+
+  false
+}
+
+fn Reader.clears(self, edit game: Game) -> Bool {
+  @play_until(edit game, is_jammed: false, minutes: 8)
+}
+
+fn Reader.jams_again(self, edit game: Game) -> Bool {
+  @play_until(edit game, is_jammed: true, minutes: 4)
+}
+
+// The traffic is changed `seconds` after a tap of the brakes.
+fn jam_of(count: Int, seconds: Int, kmh: Int = 50) -> Game {
+  var game = Game.new()
+  game.pedals.tap_brakes()
+  run(edit game, 3)
+  head_for(edit game, kmh)
+  run(edit game, seconds - 3)
+  while game.road.cars.size > count { game.remove_car() }
+  while game.road.cars.size < count { game.add_car() }
+  game
+}
+
+test "pressing ↑ for as long as the coach says to doesn't overshoot into a new jam" {
+  var game = jam_of(32, 20)
+  expect Reader { look_ticks: 40, presses: 10 }.clears(edit game)
+}
+
+test "pressing ↑ after a win, if the coach says to, doesn't bring the jam back" {
+  var game = jam_of(31, 20)
+  head_for(edit game, 26)
+  while game.judge.verdict is :jammed { game.tick() }
+  expect not Reader { look_ticks: 40 }.jams_again(edit game)
+}
+
+test "the coach doesn't say to ease up while there's still a wave in a heavy crawl" {
+  var game = jam_of(33, 10)
+  run(edit game, 10)
+  head_for(edit game, 16)
+  while situation(game) is not :crawling { game.tick() }
+  expect judge.has_queue(game.road) and not advice(game).contains("↑")
+}
+
+test "the coach doesn't say to hold a pace at which the ripples never fade" {
+  var game = jam_of(30, 45, kmh: 34)
+  expect Reader { look_ticks: 89 }.clears(edit game)
+}
