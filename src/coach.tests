@@ -170,3 +170,25 @@ test "the coach doesn't say to hold a pace at which the ripples never fade" {
   var game = jam_of(30, 45, kmh: 34)
   expect Reader { look_ticks: 89 }.clears(edit game)
 }
+
+type Winnable = Int where 2 <= it <= 33
+type Seconds = Int where 0 <= it <= 60
+type HalfKmh = Int where 0 <= it <= 40
+
+// The player has driven at any pace, changed the traffic, and let things run, before they read on.
+test "whoever does just what the status line says clears any jam of up to 33 cars" (
+  reader: Reader,
+  count: Winnable,
+  half_kmh: HalfKmh,
+  before: Seconds,
+  after: Seconds,
+) {
+  var game = jam_of(count, 3 + before, kmh: 2 * half_kmh)
+  run(edit game, after)
+  expect game.judge.verdict is not :jammed or reader.clears(edit game)
+}
+
+test "whoever goes on doing what it says keeps the jam away" (reader: Reader, count: Winnable) {
+  var game = jam_of(count, 20)
+  expect reader.clears(edit game) and not reader.jams_again(edit game)
+}
