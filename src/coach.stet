@@ -60,15 +60,29 @@ pub fn advice(game: Game) -> Text {
   }
 
   if count == 1 { return "The road is all yours. Add traffic with +." }
+  pace = game.pedals.pace_kmh
   match situation(game) {
     :flowing => "Tap space to brake, and watch what happens behind you."
     :rippling => "Watch the cars behind you. Will it fade, or grow?"
-    :crawling => "A crawl doesn't count. Ease everyone above {crawl_kmh} km/h with ↑."
+    :crawling if pace >= clearing_kmh => "Hold your pace while the others catch up."
+    :crawling => "A crawl doesn't count. Ease up to a pace of {clearing_kmh} km/h with ↑."
     :jammed => "Hold a pace of about {patient_kmh(count)} km/h, and let a long gap open."
     :easing => "The queue has gone. Hold your pace while the ripples fade."
     :smoothing => "That's it. Keep it steady for ten seconds."
-    :cleared => "Well driven! Ease back up with ↑, or brake for another."
+    :cleared if can_speed_up(game) => "Well driven! Ease back up with ↑, or brake for another."
+    :cleared => "Well driven! Hold your pace, or brake for another."
   }
+}
+
+// The lowest pace that beats a crawl.
+const clearing_kmh = 26
+
+// With more cars than this, the jam comes back once you've closed up your gap.
+const most_to_speed_up = 24
+
+fn can_speed_up(game: Game) -> Bool {
+  count = game.road.cars.size
+  count <= most_to_speed_up and from_kmh(game.pedals.pace_kmh) < traffic.even_speed(count)
 }
 
 // A pace that settles this many cars. For the heaviest traffic it's a crawl, to be eased up from.
