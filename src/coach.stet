@@ -65,6 +65,7 @@ pub fn advice(game: Game) -> Text {
     :flowing => "Tap space to brake, and watch what happens behind you."
     :rippling => "Watch the cars behind you. Will it fade, or grow?"
     :crawling if pace >= clearing_kmh => "Hold your pace while the others catch up."
+    :crawling if is_settling(game) => "Hold this crawl until the last ripple has gone."
     :crawling => "A crawl doesn't count. Ease up to a pace of {clearing_kmh} km/h with ↑."
     :jammed => "Hold a pace of about {patient_kmh(count)} km/h, and let a long gap open."
     :easing => "The queue has gone. Hold your pace while the ripples fade."
@@ -76,6 +77,12 @@ pub fn advice(game: Game) -> Text {
 
 // The lowest pace that beats a crawl.
 const clearing_kmh = 26
+
+// In the heaviest traffic, easing up too soon turns what's left of the wave into a new jam.
+fn is_settling(game: Game) -> Bool {
+  (slowest, fastest) = judge.speed_range(game.road)
+  game.pedals.pace_kmh == patient_kmh(game.road.cars.size) and fastest - slowest > from_kmh(1) / 4
+}
 
 // With more cars than this, the jam comes back once you've closed up your gap.
 const most_to_speed_up = 24
