@@ -61,6 +61,9 @@ pub fn advice(game: Game) -> Text {
 
   if count == 1 { return "The road is all yours. Add traffic with +." }
   pace = game.pedals.pace_kmh
+
+  // At a higher pace you keep catching up with the ripples, and they may never fade.
+  calm_kmh = max(patient_kmh(count), clearing_kmh)
   match situation(game) {
     :flowing => "Tap space to brake, and watch what happens behind you."
     :rippling => "Watch the cars behind you. Will it fade, or grow?"
@@ -68,6 +71,8 @@ pub fn advice(game: Game) -> Text {
     :crawling if is_settling(game) => "Hold this crawl until the last ripple has gone."
     :crawling => "A crawl doesn't count. Ease up to a pace of {clearing_kmh} km/h with ↑."
     :jammed => "Hold a pace of about {patient_kmh(count)} km/h, and let a long gap open."
+    :easing if pace > calm_kmh =>
+      "The queue has gone, but the ripples need a pace of {calm_kmh} km/h."
     :easing => "The queue has gone. Hold your pace while the ripples fade."
     :smoothing => "That's it. Keep it steady for ten seconds."
     :cleared if can_speed_up(game) => "Well driven! Ease back up with ↑, or brake for another."
