@@ -176,6 +176,12 @@ test "the screen says when the game is paused, and when the road is full" {
   expect after_pressing("+".repeat(30)).sees("44 (full)")
 }
 
+test "a small screen says that the road is full too" {
+  var player = Player { session: ui.Session.new((72, 22)) }
+  player.press("+".repeat(30))
+  expect player.sees("cars 44 (full)")
+}
+
 test "the game can be drawn at any size, and a small screen keeps the readings" {
   var player = after_pressing(" ")
   player.wait(200ms)
