@@ -182,6 +182,27 @@ test "a small screen says that the road is full too" {
   expect player.sees("cars 44 (full)")
 }
 
+type Columns = Int where 45 <= it <= 120
+type Rows = Int where 8 <= it <= 40
+type Seconds = Int where 0 <= it <= 20
+
+test "at any size, the screen says full just when + would add nothing" (
+  columns: Columns,
+  rows: Rows,
+  seconds: Seconds,
+) {
+  var player = Player { session: ui.Session.new((columns, rows)) }
+  player.game.pedals.tap_brakes()
+  for _ in 0..seconds * units.ticks_per_second { player.game.tick() }
+  loop {
+    count = player.game.road.cars.size
+    says_full = player.sees("{count} (full)")
+    player.press("+")
+    expect says_full == (player.game.road.cars.size == count)
+    if says_full { break }
+  }
+}
+
 test "the game can be drawn at any size, and a small screen keeps the readings" {
   var player = after_pressing(" ")
   player.wait(200ms)
