@@ -23,13 +23,12 @@ pub fn draw(edit frame: Frame, game: Game) {
 // For a small terminal.
 pub fn one_line(game: Game) -> Text {
   speed = to_kmh(game.road.your_car().speed)
-  "{speed} km/h  pace {game.pedals.pace_kmh}  gap {your_gap(game)}  cars {game.road.cars.size}"
+  "{speed} km/h  pace {game.pedals.pace_kmh}  gap {your_gap(game)}  cars {car_count(game)}"
 }
 
 fn readings(game: Game) -> List<List<Run>> {
   speed = game.road.your_car().speed
   (slowest, fastest) = judge.speed_range(game.road)
-  full = if game.road.has_room() { "" } else { " (full)" }
   [
     reading("speed", "{to_kmh(speed)} km/h", Style { color: palette.of_speed(speed), bold: true }),
     if game.pedals.is_braking() {
@@ -39,7 +38,7 @@ fn readings(game: Game) -> List<List<Run>> {
     },
     reading("gap", your_gap(game)),
     [],
-    reading("cars", "{game.road.cars.size}{full}"),
+    reading("cars", car_count(game)),
     reading("traffic", "{to_kmh(slowest)}-{to_kmh(fastest)} km/h"),
     if game.judge.verdict is :no_jam { [] } else { smooth_bar(game.judge.smooth_ticks) },
     [],
@@ -48,6 +47,11 @@ fn readings(game: Game) -> List<List<Run>> {
 }
 
 fn your_gap(game: Game) -> Text { "{game.road.ahead_of(0).gap / meter} m" }
+
+fn car_count(game: Game) -> Text {
+  full = if game.road.has_room() { "" } else { " (full)" }
+  "{game.road.cars.size}{full}"
+}
 
 fn reading(name: Str, value: Str, style: Style = Style {}) -> List<Run> {
   [label(name), Run { text: value.pad_start(value_width), style }]
