@@ -31,6 +31,9 @@ const spare_gap = 1500
 // The speed that another driver asks for next. It's given nothing but their own speed and the car
 // ahead, and it remembers nothing.
 pub fn follow(speed: Speed, ahead: Ahead) -> Speed uses nothing {
+  // Even behind a faster car, a driver never speeds up past 71 km/h.
+  claim result <= speed or result * 3600 < 72_000_000
+
   toward_gap = (comfortable_speed(ahead.gap) - speed) * 1000 / gap_response_ms
   toward_leader = (ahead.speed - speed) * 1000 / speed_response_ms
   accelerate(speed, (toward_gap + toward_leader) / ticks_per_second, ahead)
