@@ -76,7 +76,7 @@ pub fn advice(game: Game) -> Text {
     :easing => "The queue has gone. Hold your pace while the ripples fade."
     :smoothing => "That's it. Keep it steady for ten seconds."
     :cleared if can_speed_up(game) => "Well driven! Ease back up with ↑, or brake for another."
-    :cleared => "Well driven! Hold your pace, or brake for another."
+    :cleared => "Well driven! Tap space for another."
   }
 }
 
@@ -89,7 +89,7 @@ fn is_settling(game: Game) -> Bool {
   game.pedals.pace_kmh == patient_kmh(game.road.cars.size) and fastest - slowest > from_kmh(1) / 4
 }
 
-// With more cars than this, the jam comes back once you've closed up your gap.
+// With more cars than this, the jam can come back once you've closed up your gap.
 const most_to_speed_up = 24
 
 fn can_speed_up(game: Game) -> Bool {
