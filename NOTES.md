@@ -34,8 +34,8 @@
 - A jam begins when any other driver is below 15 km/h, even if you led them there gently.
 - "Jam cleared" stays up, with the time that it took, until the traffic stops being smooth or you
   add or remove a car.
-- A new car takes the middle of the longest gap, which may be yours, at its neighbors' average speed.
-  If no gap leaves it a meter at each end, nothing is added, and the count of cars says "full".
+- A new car takes the middle of the longest gap, which may be yours, at its neighbors' average
+  speed. If no gap leaves it a meter at each end, nothing is added, and the count says "full".
 - Removing takes the most hemmed in car, down to yours alone. With 21 cars or fewer, a jam can fade
   by itself.
 - With 35 cars or more, the traffic can only crawl, so no jam can be cleared. With 34, one can be,
