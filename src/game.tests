@@ -37,6 +37,17 @@ test "stopping, crawling, doing nothing and racing don't clear it" {
   }
 }
 
+test "with 22 cars or more, a tap starts a jam within five seconds, and it outlasts ten minutes" {
+  var game = Game.new()
+  for _ in 22..each(22..=44) { game.add_car() }
+  game.pedals.tap_brakes()
+  game.run(5)
+  for _ in 0..600 {
+    expect game.judge.verdict == :jammed
+    game.run(1)
+  }
+}
+
 fn jammed_game_of(count: Int) -> Game {
   var game = jammed_game()
   while game.road.cars.size > count { game.remove_car() }
