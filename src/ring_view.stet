@@ -110,10 +110,10 @@ fn plot_car(edit cars: Dots, track: Track, car: Car, color: Color) {
   }
 }
 
-// The tag rides inside the loop, and has the color of your speed, since your car doesn't.
+// The tag rides inside the loop.
 fn draw_your_label(edit frame: Frame, track: Track, car: Car) {
   (x, y) = track.point(center_of(track, car), -track.half_lane - 3.0)
-  style = Style { color: palette.of_speed(car.speed), bold: true }
+  style = Style { color: palette.yours, bold: true }
   frame.put(whole(x) - 1, whole(y / 2.0), "YOU", style)
 }
 

@@ -25,10 +25,10 @@ test "every car can be seen in the color of its speed, and yours stands out" {
   draw(edit frame, road)
   runs = frame.runs().flat_map(row => row)
   for color in [palette.yours, palette.red, palette.of_kmh(30), palette.of_kmh(70)] {
-    expect runs.any(run => run.style.color == color)
+    expect runs.any(run => run.text != "YOU" and run.style.color == color)
   }
 
-  expect runs.any(run => run.text == "YOU" and run.style.color == palette.green)
+  expect runs.any(run => run.text == "YOU" and run.style.color == palette.yours)
 }
 
 // The tests below read the cars back from the picture. They use none of the drawing's geometry.
