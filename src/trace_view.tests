@@ -1,9 +1,8 @@
 import ./game { Game }
-import ./units { ticks_per_second }
 
 fn trace_after(take game: Game, seconds: Int) -> Frame {
   for _ in 0..seconds * ticks_per_second { game.tick() }
-  var frame = Frame.new((40, 20))
+  var frame = Frame.new((40 + scale_columns, 20))
   draw(edit frame, game.history)
   frame
 }
@@ -51,7 +50,7 @@ fn lit_dots(frame: Frame) -> Map<(Int, Int), tui.Color> {
     for run in runs {
       for glyph in run.text.chars {
         for (x, y, bit) in braille_dots {
-          if glyph != ' ' and (Int(glyph) & bit) != 0 {
+          if glyph != ' ' and column < 40 and (Int(glyph) & bit) != 0 {
             lit[(2 * column + x, 4 * row + y)] = run.style.color
           }
         }
@@ -87,4 +86,37 @@ test "the trace has a dot for every car at each moment, and a cell shows you or 
     expect color
       == if yours.has((x / 2, y / 4)) { palette.yours } else { palette.of_speed(slowest) }
   }
+}
+
+// Each mark of the scale, and its row.
+fn marks(frame: Frame) -> List<(Text, Int)> {
+  var found = List<(Text, Int)>()
+  for row, runs in frame.runs() {
+    for run in runs {
+      if run.style == palette.muted_text { found.push((run.text.trim(), row)) }
+    }
+  }
+
+  found
+}
+
+test "the scale is there from the start, and counts back from the newest line" {
+  expect marks(trace_after(Game.new(), 0)).first_items(3) == [("now", 0), ("+5s", 3), ("+10s", 6)]
+  expect marks(trace_after(Game.new(), 60)).last_items(3)
+    == [("-10s", 13), ("-5s", 16), ("now", 19)]
+}
+
+// One tap leaves a red stripe, whose top is the moment when a car first all but stopped.
+test "at any size, the scale tells how long ago a jam began" {
+  size = each((12, 6), (27, 20), (42, 36), (72, 56))
+  var game = Game.new(), frame = Frame.new(size)
+  for _ in 0..120 * ticks_per_second { game.tick() }
+  game.pedals.tap_brakes()
+  while game.road.cars[1..].all(car => palette.of_speed(car.speed) != palette.red) { game.tick() }
+  for _ in 0..20 * ticks_per_second { game.tick() }
+
+  draw(edit frame, game.history)
+  (_, row) = marks(frame).first_where(mark => mark.0 == "-20s") else panic("no mark")
+  top = frame.runs().find_where(runs => runs.any(run => run.style.color == palette.red))
+  expect top is some(first_red) and (first_red - row).abs() <= 1
 }
