@@ -1,7 +1,7 @@
 // These tests play whole games.
 import ./coach
 import ./road { car_length, ring_length }
-import ./units { ticks_per_second }
+import ./units { meter, to_kmh }
 
 fn Game.run(edit self, seconds: Int) {
   for _ in 0..seconds * ticks_per_second { @tick() }
@@ -221,4 +221,82 @@ test "whatever is played, every car brakes in time to leave a gap" (moves: List<
 test "a car that's squeezed into moving traffic may lose a little of its meter" {
   closest = closest_call([:add(1), :brake, :wait(2), :remove(1), :add(5), :wait(2), :add(19)])
   expect 0 < closest < 1000
+}
+
+test "a challenge starts paused, where free play would be a minute after adding cars and a tap" {
+  (challenge, count, kmh, gap) = each(
+    (Challenge.one, 22, 36, 3),
+    (Challenge.two, 24, 2, 1),
+    (Challenge.three, 26, 0, 1),
+    (Challenge.four, 28, 0, 1),
+    (Challenge.five, 30, 0, 1),
+  )
+
+  var free = Game.new(), game = Game.start(challenge)
+  for _ in 22..count { free.add_car() }
+  free.pedals.tap_brakes()
+  free.run(60)
+
+  // None of this may change anything.
+  if each(true, false) { game.add_car() } else { game.remove_car() }
+  game.run(1)
+
+  expect (game.road, game.history, game.pedals) == (free.road, free.history, free.pedals)
+  expect game.is_paused and game.judge.verdict == :jammed and game.attempt?.ticks == 0
+  (slowest, fastest) = judge.speed_range(game.road)
+  expect (game.pedals.pace_kmh, to_kmh(slowest), to_kmh(fastest)) == (50, 0, 69)
+  expect (to_kmh(game.road.your_car().speed), game.road.ahead_of(0).gap / meter) == (kmh, gap)
+}
+
+// Sets each pace at its second, and drives on to the end.
+fn drive(challenge: Challenge, paces: [(Int, Int)]) -> Game {
+  var game = Game.start(challenge), now = 0
+  game.is_paused = false
+  for (kmh, second) in paces {
+    game.run(second - now)
+    game.set_pace(kmh)
+    now = second
+  }
+
+  game.run(180 - now)
+  game
+}
+
+fn ending(challenge: Challenge, paces: [(Int, Int)]) -> Text {
+  game = drive(challenge, paces)
+  some(attempt) = game.attempt else panic("it's a challenge")
+  expect game.has_ended()
+  medal = attempt.win().map(win => challenge.medal(win.time).name) else "nothing"
+  "{medal} at {attempt.tenths()}"
+}
+
+expect ending(:one, []) == "nothing at 1800"
+expect ending(:one, [(30, 0)]) == "nothing at 1800"
+expect ending(:one, [(26, 0), (48, 20)]) == "silver at 670"
+expect ending(:one, [(26, 0), (48, 40)]) == "bronze at 869"
+expect ending(:one, [(12, 0), (40, 8), (50, 14)]) == "gold at 420"
+expect ending(:two, [(16, 0), (44, 20)]) == "gold at 513"
+expect ending(:three, [(10, 0), (14, 19), (42, 23)]) == "gold at 554"
+expect ending(:four, [(20, 0), (36, 40)]) == "gold at 874"
+expect ending(:five, [(16, 0), (32, 50)]) == "gold at 993"
+expect ending(:five, [(16, 0), (32, 20)]) == "nothing at 1800"
+
+test "the road stops at a win, or when time is up" {
+  var game = drive(:one, [(26, 0), (each(26, 48), 20)])
+  cars = copy game.road.cars
+  game.run(1)
+  expect game.road.cars == cars
+}
+
+test "whatever was played, a challenge keeps its cars, and starts again the same" (
+  challenge: Challenge,
+  moves: List<Move>,
+) {
+  start = Game.start(challenge)
+  var game = Game { ..start, is_paused: false }
+  for move in moves { game.play(move) }
+  expect game.road.cars.size == start.road.cars.size
+  again = game.restarted()
+  expect (again.road, again.history, again.pedals) == (start.road, start.history, start.pedals)
+  expect again.is_paused and again.attempt?.ticks == 0 and again.attempt?.held_ticks == 0
 }
