@@ -1,6 +1,9 @@
 // Puts the state of the traffic into words, and says what to try next.
+import ./attempt { Attempt }
+import ./challenge { seconds_text, tenths_text }
 import ./game { Game }
 import ./judge { Flow, Verdict, crawl_kmh }
+import ./pedals
 import ./traffic
 import ./units { from_kmh, ticks_per_second }
 
@@ -38,18 +41,24 @@ table classify(verdict: Verdict, flow: Flow, has_queue: Bool) -> Situation {
   :no_jam  | :uneven   | _     => :rippling
 }
 
-// The title, with the jam's clock while there's one to show.
+// The title, with the challenge's clock, or else the jam's while there's one to show.
 pub fn headline(game: Game) -> Text {
   title = situation(game).title
-  seconds = game.judge.jam_ticks / ticks_per_second
-  if game.judge.verdict is :no_jam {
+  if game.attempt is some(attempt) {
+    "{title} {tenths_text(attempt.tenths())}"
+  } else if game.judge.verdict is :no_jam {
     title
   } else {
-    "{title} {seconds / 60}:{(seconds % 60).zero_pad(2)}"
+    "{title} {seconds_text(game.judge.jam_ticks / ticks_per_second)}"
   }
 }
 
 pub fn advice(game: Game) -> Text {
+  if game.attempt is some(attempt) {
+    cue = next_cue(game, attempt)
+    return "{order(game.pedals.pace_kmh, cue.kmh)}{cue.reason}."
+  }
+
   if traffic.must_crawl(game.road) { return "This many cars can only crawl. Remove some with -." }
 
   // Evenly spaced, these would crawl too. They can flow only while you tailgate, and not for long.
@@ -102,4 +111,50 @@ table patient_kmh(count: Int) -> Int {
   1..=24  => 30
   25..=29 => 26
   else    => 16
+}
+
+// In a challenge, a pause is the time to set your pace.
+pub fn pause_note(game: Game) -> Text {
+  note = "PAUSED. Press p to go on."
+  some(attempt) = game.attempt else return note
+  "{note} {order(game.pedals.pace_kmh, next_cue(game, attempt).kmh)}."
+}
+
+// This settles every challenge's wave, and is far enough above a queue's speed to end the queue.
+const settling_kmh = 20
+
+// With a wider spread of speeds than this, going faster can turn the last ripple into a new jam.
+const settled_spread_kmh = 4
+
+type Cue { kmh: Int, reason: Str }
+
+// Settle the traffic, and then lead it up to the goal. Speeding up makes the traffic uneven, so
+// once you've begun, only a new queue sends you back.
+fn next_cue(game: Game, attempt: Attempt) -> Cue {
+  pace = game.pedals.pace_kmh
+  winning_kmh = attempt.challenge.goal_kmh.round_up(pedals.step_kmh)
+  (slowest, fastest) = judge.speed_range(game.road)
+
+  if attempt.held_ticks > 0 and pace >= winning_kmh {
+    Cue { kmh: pace, reason: " for ten seconds. That's the goal" }
+  } else if judge.has_queue(game.road) {
+    Cue { kmh: settling_kmh, reason: ", and let a long gap open" }
+  } else if pace <= settling_kmh and fastest - slowest >= from_kmh(settled_spread_kmh) {
+    Cue { kmh: settling_kmh, reason: " while the ripples fade" }
+  } else if pace < winning_kmh {
+    Cue { kmh: winning_kmh, reason: ", and go faster for the goal" }
+  } else {
+    Cue { kmh: winning_kmh, reason: " while the traffic evens out" }
+  }
+}
+
+// The number comes early, so that it shows on a narrow screen.
+fn order(pace: Int, kmh: Int) -> Text {
+  if pace < kmh {
+    "Raise pace to {kmh} with ↑"
+  } else if pace > kmh {
+    "Lower pace to {kmh} with ↓"
+  } else {
+    "Hold pace {kmh}"
+  }
 }

@@ -1,3 +1,5 @@
+import ./challenge { Challenge }
+
 fn run(edit game: Game, seconds: Int) {
   for _ in 0..seconds * ticks_per_second { game.tick() }
 }
@@ -107,7 +109,9 @@ fn head_for(edit game: Game, kmh: Int, presses: Int = 40) {
 
 fn Reader.obey(self, edit game: Game) {
   words = advice(game)
-  if words.cut_text("a pace of ").1 is some(rest) {
+  if words.cut_text(" pace to ").1 is some(rest) {
+    head_for(edit game, rest.cut(' ').0.to_int() else panic("no pace in: {words}"), @presses)
+  } else if words.cut_text("a pace of ").1 is some(rest) {
     kmh = rest.trim_prefix("about ").cut(' ').0.to_int() else panic("no pace in: {words}")
     head_for(edit game, kmh, @presses)
   } else if words.contains("↑") {
@@ -191,4 +195,95 @@ test "whoever does just what the status line says clears any jam of up to 33 car
 test "whoever goes on doing what it says keeps the jam away" (reader: Reader, count: Winnable) {
   var game = jam_of(count, 20)
   expect reader.clears(edit game) and not reader.jams_again(edit game)
+}
+
+fn running(challenge: Challenge) -> Game {
+  var game = Game.start(challenge)
+  game.is_paused = false
+  game
+}
+
+fn Reader.wins(self, take game: Game) -> Bool {
+  var tick = 0
+  while game.is_running() {
+    if tick % @look_ticks == 0 { @obey(edit game) }
+    game.tick()
+    tick += 1
+  }
+
+  game.attempt?.win() is not none
+}
+
+// The slowest of these presses one key every five seconds.
+test "whoever does just what the top line says wins every challenge" {
+  start = running(each(Challenge.all))
+  presses = each(1, 2, 3, 10)
+  for look_ticks in 1..=100 { expect Reader { look_ticks, presses }.wins(start) }
+}
+
+type Blunder { half_kmh: HalfKmh, brakes: Bool, ticks: LookTicks }
+type Blunders = List<Blunder> where it.size <= 6
+
+test "it still leads to a win after up to half a minute of any driving" (
+  challenge: Challenge,
+  blunders: Blunders,
+  presses: Presses,
+) {
+  var game = running(challenge)
+  for blunder in blunders {
+    head_for(edit game, 2 * blunder.half_kmh)
+    if blunder.brakes { game.pedals.tap_brakes() }
+    for _ in 0..blunder.ticks { game.tick() }
+  }
+
+  expect Reader { look_ticks: 10, presses }.wins(game)
+}
+
+test "it doesn't say to go faster while a ripple is left that would grow" {
+  var game = running(:five)
+  for (kmh, brakes) in [
+    (30, false),
+    (76, true),
+    (60, true),
+    (18, false),
+    (26, false),
+    (26, false),
+  ] {
+    head_for(edit game, kmh)
+    if brakes { game.pedals.tap_brakes() }
+    run(edit game, 5)
+  }
+
+  expect Reader { look_ticks: 10, presses: 10 }.wins(game)
+}
+
+test "the top line tells each stage of a challenge, in order" {
+  var game = Game.start(:one), told = List<Text>()
+  expect headline(game) == "JAM 0:00.0"
+  expect pause_note(game) == "PAUSED. Press p to go on. Lower pace to 20 with ↓."
+  game.is_paused = false
+  while game.is_running() {
+    told.push(advice(game))
+    Reader { look_ticks: 1 }.obey(edit game)
+    game.tick()
+  }
+
+  told.dedup()
+  expect told == [
+    "Lower pace to 20 with ↓, and let a long gap open.",
+    "Hold pace 20, and let a long gap open.",
+    "Hold pace 20 while the ripples fade.",
+    "Raise pace to 48 with ↑, and go faster for the goal.",
+    "Hold pace 48 while the traffic evens out.",
+    "Hold pace 48 for ten seconds. That's the goal.",
+  ]
+}
+
+test "clearing the jam doesn't end a challenge, and the top line says to go faster" {
+  var game = running(:one)
+  head_for(edit game, 30)
+  while game.judge.verdict is :jammed { game.tick() }
+  expect headline(game) == "JAM CLEARED 0:46.5" and advice(game).contains("go faster")
+  run(edit game, 60)
+  expect headline(game) == "JAM CLEARED 1:46.5" and advice(game).contains("go faster")
 }

@@ -5,7 +5,7 @@ import ./road { Ahead }
 import ./units { Speed, from_kmh, meter, ticks_per_second, top_kmh }
 
 const starting_kmh = 50
-const step_kmh = 2
+pub const step_kmh = 2
 const tap_ticks = 2 * ticks_per_second
 
 // How quickly the car slows to a lower pace, in millimeters per second squared.

@@ -47,7 +47,7 @@ pub fn show(edit game: Game) {
 fn status_line(game: Game) {
   style = Style { color: mood_color(coach.situation(game).mood), bold: true, reverse: true }
   note = if game.is_paused {
-    Run { text: " PAUSED. Press p to go on.", style: Style { bold: true } }
+    Run { text: " {coach.pause_note(game)}", style: Style { bold: true } }
   } else {
     Run { text: " {coach.advice(game)}" }
   }
