@@ -6,8 +6,7 @@ import io
 import screen_io { ScreenIo }
 import terminal
 import extra/term_ui as ui
-import ./game { Game }
-import ./view
+import ./view { App }
 
 // Drive one car on a crowded loop, start a phantom jam, and try to smooth it away.
 data Options is cli.Cli {}
@@ -17,10 +16,10 @@ const time_to_stop = 5s
 
 // Takes over the terminal, runs the view until it ends, and then puts the terminal back.
 fn run_on_screen() -> ui.Ending {
-  var game = Game.new()
+  var app = App.new()
   options = ui.Options { uses_mouse: false }
   (ending, received) = terminal.full_screen(time_to_stop, screen => with ScreenIo = screen.io() {
-    ui.run(edit game, options, (edit draft, edit provider) => with ui.View = edit provider {
+    ui.run(edit app, options, (edit draft, edit provider) => with ui.View = edit provider {
       view.show(edit draft)
     })
   })

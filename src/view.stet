@@ -1,47 +1,61 @@
 // The layout of the screen, and what each key does.
 import extra/term_ui as ui
 import extra/tui { Color, Run, Style }
+import ./challenge { Challenge }
 import ./coach { Mood }
 import ./dashboard
 import ./game { Game }
 import ./judge { Verdict }
+import ./key_line { Offer }
+import ./list_view
 import ./palette { muted_text }
 import ./ring_view
 import ./trace_view
 import ./units { tick_time }
 
-const key_names = [
-  ("space", "brake"),
-  ("↑", "faster"),
-  ("↓", "slower"),
-  ("+/-", "cars"),
-  ("p", "pause"),
-  ("r", "restart"),
-  ("q", "quit"),
-]
+pub type App {
+  game: Game = Game.new(),
+  // Whether the list of challenges is open.
+  is_choosing: Bool = false,
+}
+
+pub fn App.new() -> App { App {} }
 
 // This runs again after every key or timer, so it changes the game only inside a handler.
-pub fn show(edit game: Game) {
+pub fn show(edit app: App) {
   // Short of starting again, a jam lasts until the 200th smooth tick, whatever is pressed.
-  claim if old game.judge.verdict is :jammed and not (is_typed("rR") returned true) {
-    game.judge.verdict
-      == if game.judge.smooth_ticks >= 200 { Verdict.cleared } else { Verdict.jammed }
+  claim if old app.game.judge.verdict is :jammed {
+    (app.game.judge.verdict
+        == if app.game.judge.smooth_ticks >= 200 { Verdict.cleared } else { Verdict.jammed })
+      or is_typed("rR") returned true
+      or (old app.is_choosing and chosen_game() returned some(_))
   }
 
   // A pause stops the cars and the judge's clocks, unless the player changes the traffic.
-  claim if old game.is_paused and game.is_paused {
-    (game.road.cars == old game.road.cars and identical(game.judge, old game.judge))
+  claim if old app.game.is_paused and app.game.is_paused {
+    (app.game.road.cars == old app.game.road.cars and identical(app.game.judge, old app.game.judge))
       or is_typed("+=") returned true
       or is_typed("-_") returned true
       or is_typed("rR") returned true
+      or (old app.is_choosing and chosen_game() returned some(_))
   }
 
-  handle_keys(edit game)
-  if not game.is_paused and ui.every("tick", tick_time) { game.tick() }
+  // The list leaves the game just as it was, unless another is chosen.
+  claim if old app.is_choosing {
+    identical(app.game, old app.game) or chosen_game() returned some(_)
+  }
 
-  status_line(game)
-  ui.with_size((columns, rows) => road_and_trace(game, columns, rows))
-  key_line()
+  if is_typed("qQ") { ui.quit() }
+  if app.is_choosing { choose(edit app) } else { play(edit app) }
+
+  if app.is_choosing {
+    list_view.show()
+  } else {
+    status_line(app.game)
+    ui.with_size((columns, rows) => road_and_trace(app.game, columns, rows))
+  }
+
+  key_line.show(offers(app))
 }
 
 fn status_line(game: Game) {
@@ -78,25 +92,53 @@ fn road_and_trace(game: Game, columns: Size, rows: Size) {
   })
 }
 
-fn key_line() {
-  var runs = List<Run>()
-  for (key, action) in key_names {
-    runs.push(Run { text: " {key}", style: Style { bold: true } })
-    runs.push(Run { text: " {action} ", style: muted_text })
+fn offers(app: App) -> List<Offer> {
+  if app.is_choosing {
+    return [("1-5", "start"), ("0", "free play"), ("c", "back"), ("q", "quit")]
   }
 
-  ui.styled_text(runs, align: :center)
+  [
+    ("space", "brake"),
+    ("↑↓", "pace"),
+    ("+-", "cars"),
+    ("p", "pause"),
+    ("r", "restart"),
+    ("c", "challenge"),
+    ("q", "quit"),
+  ]
 }
 
-fn handle_keys(edit game: Game) {
+fn choose(edit app: App) {
+  if is_typed("cC") { app.is_choosing = false }
+  if chosen_game() is some(game) { (app.game, app.is_choosing) = (game, false) }
+}
+
+fn chosen_game() -> Game? {
+  if is_typed("0") { return Game.new() }
+  for challenge in Challenge.all {
+    if is_typed("{challenge.number()}") { return Game.start(challenge) }
+  }
+
+  none
+}
+
+fn play(edit app: App) {
+  drive(edit app.game)
+  if is_typed("rR") { app.game = app.game.restarted() }
+  if is_typed("cC") {
+    app.is_choosing = true
+  } else if app.game.is_running() and ui.every("tick", tick_time) {
+    app.game.tick()
+  }
+}
+
+fn drive(edit game: Game) {
   if is_typed(" bB") { game.pedals.tap_brakes() }
   if ui.is_pressed(:up) or is_typed("wW") { game.pedals.speed_up() }
   if ui.is_pressed(:down) or is_typed("sS") { game.pedals.slow_down() }
   if is_typed("+=") { game.add_car() }
   if is_typed("-_") { game.remove_car() }
   if is_typed("pP") { game.is_paused = not game.is_paused }
-  if is_typed("rR") { game = Game.new() }
-  if is_typed("qQ") { ui.quit() }
 }
 
 fn is_typed(keys: Str) -> Bool { keys.chars.any(key => ui.is_pressed(:char(key))) }

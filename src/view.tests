@@ -5,10 +5,10 @@ import ./units { to_kmh }
 const up = "\x1b[A"
 const down = "\x1b[B"
 
-type Player { game: Game = Game.new(), session: ui.Session = ui.Session.new((80, 24)) }
+type Player { app: App = App.new(), session: ui.Session = ui.Session.new((80, 24)) }
 
 fn Player.frame(edit self) -> Frame {
-  @session.render((edit provider) => with ui.View = edit provider { show(edit @game) })
+  @session.render((edit provider) => with ui.View = edit provider { show(edit @app) })
 }
 
 fn Player.sees(edit self, text: Str) -> Bool { @frame().text().contains(text) }
@@ -34,7 +34,7 @@ fn after_pressing(keys: Str) -> Player {
 test "the game runs in real time" {
   var player = after_pressing("")
   player.wait(1s)
-  expect player.game.road.your_car().nose / units.meter == 13  // 50 km/h is 13.9 m/s.
+  expect player.app.game.road.your_car().nose / units.meter == 13  // 50 km/h is 13.9 m/s.
 }
 
 test "a tap of the brakes stops your car, which then pulls away by itself" {
@@ -42,7 +42,7 @@ test "a tap of the brakes stops your car, which then pulls away by itself" {
   player.wait(2s)
   expect player.sees("speed         0 km/h")
   player.wait(2s)
-  expect to_kmh(player.game.road.your_car().speed) >= 9
+  expect to_kmh(player.app.game.road.your_car().speed) >= 9
 }
 
 test "the arrows change your pace, and your car follows it" {
@@ -55,22 +55,23 @@ test "the arrows change your pace, and your car follows it" {
 test "nothing moves during a pause, and no time is made up afterward" {
   var player = after_pressing("p"), unpaused = after_pressing("")
   player.wait(1s)
-  expect player.game.road.cars == Game.new().road.cars
+  expect player.app.game.road.cars == Game.new().road.cars
   player.press("p")
   player.wait(1s)
   unpaused.wait(1s)
-  expect player.game.road.cars == unpaused.game.road.cars
+  expect player.app.game.road.cars == unpaused.app.game.road.cars
 }
 
 test "a tap of the brakes during a pause takes its full effect when the game goes on" {
   key = each(" ", "b")
   var player = after_pressing("p{key}"), unpaused = after_pressing(key)
   player.wait(3s)
-  expect player.sees("BRAKING") and player.game.road.cars == Game.new().road.cars
+  expect player.sees("BRAKING") and player.app.game.road.cars == Game.new().road.cars
   player.press("p")
   player.wait(2s)
   unpaused.wait(2s)
-  expect player.sees("speed         0 km/h") and player.game.road.cars == unpaused.game.road.cars
+  expect player.sees("speed         0 km/h")
+    and player.app.game.road.cars == unpaused.app.game.road.cars
 }
 
 test "if the terminal falls behind, the game doesn't skip ahead" {
@@ -79,7 +80,7 @@ test "if the terminal falls behind, the game doesn't skip ahead" {
   _ = player.frame()
   player.wait(1s)
   prompt.wait(1s + tick_time)
-  expect player.game.road.cars == prompt.game.road.cars
+  expect player.app.game.road.cars == prompt.app.game.road.cars
 }
 
 type Action = brake | faster | slower | add | remove | pause | restart | nothing
@@ -92,7 +93,7 @@ table keys_for(action: Action) -> List<Text> {
   :remove  => ["-", "_"]
   :pause   => ["p", "P"]
   :restart => ["r", "R"]
-  :nothing => ["x", "\r", "\x1b[C"]
+  :nothing => ["x", "\r", "\x1b[C", "0", "1", "5"]
 }
 
 // Presses the key and lets some ticks go by, in the view and in a model that has no view.
@@ -126,10 +127,10 @@ test "each key does its one job, in a jam or out of one, paused or not" {
   for _ in 0..100 { model.tick() }
   model.is_paused = each(false, true)
 
-  var player = Player { game: model }
+  var player = Player { app: App { game: model } }
   action = each(Action.all)
   player.play(edit model, action, each(keys_for(action)), 3)
-  expect is_same(player.game, model)
+  expect is_same(player.app.game, model)
 }
 
 type Turn { action: Action, ticks: FewTicks }
@@ -140,7 +141,7 @@ test "any run of keys plays the same game as a model with no view" (turns: Turns
   var player = after_pressing(""), model = Game.new()
   for turn in turns {
     player.play(edit model, turn.action, keys_for(turn.action)[0], turn.ticks)
-    expect is_same(player.game, model)
+    expect is_same(player.app.game, model)
   }
 }
 
@@ -148,13 +149,13 @@ test "r starts again" {
   var player = after_pressing(" s")
   player.wait(3s)
   player.press("r")
-  expect player.game.road.cars == Game.new().road.cars and player.game.pedals.pace_kmh == 50
-  expect player.game.judge.verdict == :no_jam
+  expect player.app.game.road.cars == Game.new().road.cars and player.app.game.pedals.pace_kmh == 50
+  expect player.app.game.judge.verdict == :no_jam
 }
 
 test "+ and - add and remove traffic, even during a pause" {
-  expect after_pressing("+=").game.road.cars.size == 24
-  expect after_pressing("p-_-").game.road.cars.size == 19
+  expect after_pressing("+=").app.game.road.cars.size == 24
+  expect after_pressing("p-_-").app.game.road.cars.size == 19
 }
 
 test "a whole game: brake, see the jam, slow down and be told that it's cleared" {
@@ -192,13 +193,13 @@ test "at any size, the screen says full just when + would add nothing" (
   seconds: Seconds,
 ) {
   var player = Player { session: ui.Session.new((columns, rows)) }
-  player.game.pedals.tap_brakes()
-  for _ in 0..seconds * units.ticks_per_second { player.game.tick() }
+  player.app.game.pedals.tap_brakes()
+  for _ in 0..seconds * units.ticks_per_second { player.app.game.tick() }
   loop {
-    count = player.game.road.cars.size
+    count = player.app.game.road.cars.size
     says_full = player.sees("{count} (full)")
     player.press("+")
-    expect says_full == (player.game.road.cars.size == count)
+    expect says_full == (player.app.game.road.cars.size == count)
     if says_full { break }
   }
 }
@@ -218,27 +219,27 @@ test "the game can be drawn at any size, and a small screen keeps the readings" 
 test "the ring and its tag never cover a reading, even where the dashboard only just fits" {
   (size, has_dashboard) = each(
     ((64, 22), false),
-    ((66, 26), false),
+    ((66, 25), false),
     ((76, 22), false),
     ((80, 20), false),
-    ((64, 27), true),
-    ((66, 27), true),
+    ((64, 26), true),
+    ((66, 26), true),
     ((77, 21), true),
     ((77, 22), true),
     ((80, 24), true),
   )
 
   var player = Player { session: ui.Session.new(size) }
-  player.game.pedals.tap_brakes()
-  for _ in 0..60 { player.game.tick() }
+  player.app.game.pedals.tap_brakes()
+  for _ in 0..60 { player.app.game.tick() }
 
   // A lap and a half, in steps of about three meters.
   for _ in 0..250 {
-    for _ in 0..5 { player.game.tick() }
+    for _ in 0..5 { player.app.game.tick() }
     var alone = Frame.new((40, 19))
-    dashboard.draw(edit alone, player.game)
+    dashboard.draw(edit alone, player.app.game)
     screen = player.frame().text()
-    readings = if has_dashboard { alone.text() } else { dashboard.one_line(player.game) }
+    readings = if has_dashboard { alone.text() } else { dashboard.one_line(player.app.game) }
     for line in readings.lines() { expect screen.contains(line.trim()) }
   }
 }
@@ -247,9 +248,9 @@ test "the screen shows the ring and the trace of the game as it is now" {
   var player = after_pressing(" ")
   player.wait(each(1s, 8s))
   var ring = Frame.new((50, 22)), chart = Frame.new((27, 20))
-  dashboard.draw(edit ring, player.game)
-  ring_view.draw(edit ring, player.game.road)
-  trace_view.draw(edit chart, player.game.history)
+  dashboard.draw(edit ring, player.app.game)
+  ring_view.draw(edit ring, player.app.game.road)
+  trace_view.draw(edit chart, player.app.game.history)
 
   screen = player.frame().text().lines().map(line => copy line)
   for row, line in ring.text().lines() { expect screen[row + 1].starts_with(line) }
@@ -261,4 +262,96 @@ test "the headline turns from green through amber to red" {
   var player = after_pressing(" ")
   player.wait(time)
   expect player.frame().runs()[0][0].style.color == color
+}
+
+fn Player.sees_line(edit self, words: Str) -> Bool {
+  @frame().text().lines().any(line => line.words().list().join(" ").contains(words))
+}
+
+fn player_at(size: (Int, Int), keys: Str) -> Player {
+  var player = Player { session: ui.Session.new(size) }
+  player.press(keys)
+  player
+}
+
+test "the line of keys offers c, and is one line from 64 columns" {
+  var player = player_at((each(64..=90), 24), "")
+  last = player.frame().text().lines()[23].words().list().join(" ")
+  expect last == "space brake ↑↓ pace +- cars p pause r restart c challenge q quit"
+}
+
+test "on a narrower screen, the line of keys breaks between two of them" {
+  var player = player_at((40, 12), "")
+  expect player.sees("space brake ↑↓ pace +- cars p pause\n")
+  expect player.sees("r restart c challenge q quit")
+}
+
+test "c lists the challenges, even on a small screen" {
+  var player = player_at(each((80, 24), (56, 17), (55, 16), (40, 12)), each("c", "C"))
+  for line in [
+    "1 22 47 km/h 0:55",
+    "2 24 43 km/h 1:00",
+    "3 26 39 km/h 1:15",
+    "4 28 35 km/h 1:30",
+    "5 30 31 km/h 1:45",
+    "1-5 start 0 free play c back q quit",
+  ] {
+    expect player.sees_line(line)
+  }
+
+  expect not player.sees("…")
+  player.press("q")
+  expect player.session.has_quit()
+}
+
+test "a digit in the list starts that challenge, and r starts it again" {
+  (key, cars, speed, gap) =
+    each(("1", 22, 36, 3), ("2", 24, 2, 1), ("3", 26, 0, 1), ("4", 28, 0, 1), ("5", 30, 0, 1))
+
+  var player = after_pressing(" s+c{key}")
+  for _ in 0..2 {
+    player.wait(1s)
+    for words in [
+      "JAM 0:00.0 PAUSED",
+      "pace 50 km/h",
+      "traffic 0-69 km/h",
+      "speed {speed} km/h",
+      "gap {gap} m",
+      "cars {cars}",
+    ] {
+      expect player.sees_line(words)
+    }
+
+    player.press("ps ")
+    player.wait(1s)
+    expect player.sees("JAM 0:01.0")
+    player.press("r")
+  }
+}
+
+test "the list stops the road and ignores other keys, and c goes back to things as they were" {
+  var player = after_pressing("c1p"), undisturbed = after_pressing("c1p")
+  player.wait(10s)
+  player.press("c {down}+-prw69")
+  player.wait(3s)
+  player.press("c")
+  expect player.sees("JAM 0:10.0") and player.sees_line("pace 50 km/h")
+  player.wait(1s)
+  undisturbed.wait(11s)
+  expect player.sees("JAM 0:11.0") and is_same(player.app.game, undisturbed.app.game)
+}
+
+test "c and c leave a paused game paused" {
+  var player = after_pressing(each("p", "c1"))
+  before = player.frame().text()
+  player.press("cc")
+  player.wait(1s)
+  expect player.sees("PAUSED") and player.frame().text() == before
+}
+
+test "c and 0 start free play afresh, where + works and the digits do nothing" {
+  var player = after_pressing(each("c3c0", " ++pc0"))
+  expect is_same(player.app.game, Game.new()) and player.sees_line("traffic 50-50 km/h")
+  player.press("+1")
+  expect player.sees_line("cars 23") and player.app.game.attempt is none
 }
