@@ -1,9 +1,11 @@
 // The readings, which sit in the middle of the loop if there's room.
 import extra/tui { Frame, Run, Style }
+import ./attempt { Attempt, ticks_to_win }
+import ./challenge { seconds_text }
 import ./game { Game }
 import ./judge { ticks_to_clear }
 import ./palette
-import ./units { meter, to_kmh }
+import ./units { meter, ticks_per_second, to_kmh }
 
 const label_width = 8
 const value_width = 12
@@ -24,6 +26,26 @@ pub fn draw(edit frame: Frame, game: Game) {
 pub fn one_line(game: Game) -> Text {
   speed = to_kmh(game.road.your_car().speed)
   "{speed} km/h  pace {game.pedals.pace_kmh}  gap {your_gap(game)}  cars {car_count(game)}"
+}
+
+// A challenge's goal, and how much of it has been held. The rest is left out where there's no room.
+pub fn goal_line(attempt: Attempt, columns: Int) -> List<Run> {
+  challenge = attempt.challenge
+  tenths = attempt.held_ticks * 10 / ticks_per_second
+  var line: List<Run> = [
+    Run { text: " goal ", style: palette.muted_text },
+    Run { text: "{challenge.goal_kmh} km/h", style: Style { bold: true } },
+    Run { text: "  held ", style: palette.muted_text },
+    Run { text: "{tenths / 10}.{tenths % 10} of 10 s ".pad_start(13) },
+  ]
+
+  if columns >= 45 { line.extend(bar(attempt.held_ticks, ticks_to_win)) }
+  if columns >= 70 {
+    text = "  challenge {challenge.number()}, gold {seconds_text(challenge.gold_seconds)}"
+    line.push(Run { text, style: palette.muted_text })
+  }
+
+  line
 }
 
 fn readings(game: Game) -> List<List<Run>> {
@@ -62,10 +84,11 @@ fn label(name: Str) -> Run {
 }
 
 // This fills up as the jam gets closer to being cleared.
-fn smooth_bar(ticks: Size) -> List<Run> {
-  filled = min(ticks, ticks_to_clear) * value_width / ticks_to_clear
+fn smooth_bar(ticks: Size) -> List<Run> { [label("smooth")] + bar(ticks, ticks_to_clear) }
+
+fn bar(ticks: Size, needed: Size) -> List<Run> {
+  filled = min(ticks, needed) * value_width / needed
   [
-    label("smooth"),
     Run { text: "█".repeat(filled), style: Style { color: palette.green } },
     Run { text: "░".repeat(value_width - filled), style: palette.muted_text },
   ]

@@ -1,6 +1,7 @@
 // The layout of the screen, and what each key does.
 import extra/term_ui as ui
 import extra/tui { Color, Run, Style }
+import ./attempt { Attempt }
 import ./challenge { Challenge }
 import ./coach { Mood }
 import ./dashboard
@@ -13,10 +14,15 @@ import ./ring_view
 import ./trace_view
 import ./units { tick_time }
 
+const fixed_notice = "The traffic is fixed in a challenge, so + and - do nothing."
+const notice_time = 3s
+
 pub type App {
   game: Game = Game.new(),
   // Whether the list of challenges is open.
   is_choosing: Bool = false,
+  // How many times + or - has been refused since the notice about that went up.
+  refusals: Size = 0,
 }
 
 pub fn App.new() -> App { App {} }
@@ -52,10 +58,15 @@ pub fn show(edit app: App) {
     list_view.show()
   } else {
     status_line(app.game)
+    if app.game.attempt is some(attempt) { goal_line(attempt) }
     ui.with_size((columns, rows) => road_and_trace(app.game, columns, rows))
   }
 
-  key_line.show(offers(app))
+  if app.refusals > 0 {
+    ui.text(fixed_notice, style: Style { color: palette.amber, bold: true }, align: :center)
+  } else {
+    key_line.show(offers(app))
+  }
 }
 
 fn status_line(game: Game) {
@@ -67,6 +78,12 @@ fn status_line(game: Game) {
   }
 
   ui.styled_text([Run { text: " {coach.headline(game)} ", style }, note], wraps: false)
+}
+
+fn goal_line(attempt: Attempt) {
+  ui.with_size(height: :fixed(1), (columns, _) => {
+    ui.styled_text(dashboard.goal_line(attempt, columns), wraps: false)
+  })
 }
 
 table mood_color(mood: Mood) -> Color {
@@ -97,15 +114,9 @@ fn offers(app: App) -> List<Offer> {
     return [("1-5", "start"), ("0", "free play"), ("c", "back"), ("q", "quit")]
   }
 
-  [
-    ("space", "brake"),
-    ("↑↓", "pace"),
-    ("+-", "cars"),
-    ("p", "pause"),
-    ("r", "restart"),
-    ("c", "challenge"),
-    ("q", "quit"),
-  ]
+  var all: List<Offer> = [("space", "brake"), ("↑↓", "pace")]
+  if app.game.attempt is none { all.push(("+-", "cars")) }
+  all + [("p", "pause"), ("r", "restart"), ("c", "challenge"), ("q", "quit")]
 }
 
 fn choose(edit app: App) {
@@ -123,10 +134,14 @@ fn chosen_game() -> Game? {
 }
 
 fn play(edit app: App) {
+  if app.game.attempt is not none and is_typed("+=-_") { app.refusals += 1 }
   drive(edit app.game)
-  if is_typed("rR") { app.game = app.game.restarted() }
+
+  // Each refusal has a timer of its own, so the notice stays for its full time after the last.
+  if app.refusals > 0 and ui.after("notice {app.refusals}", notice_time) { app.refusals = 0 }
+  if is_typed("rR") { (app.game, app.refusals) = (app.game.restarted(), 0) }
   if is_typed("cC") {
-    app.is_choosing = true
+    (app.is_choosing, app.refusals) = (true, 0)
   } else if app.game.is_running() and ui.every("tick", tick_time) {
     app.game.tick()
   }

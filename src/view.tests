@@ -355,3 +355,44 @@ test "c and 0 start free play afresh, where + works and the digits do nothing" {
   player.press("+1")
   expect player.sees_line("cars 23") and player.app.game.attempt is none
 }
+
+test "in a challenge, + and - change nothing, and say why until three seconds after the last" {
+  start = "c{each(1..=5)}{each("", "p")}"
+  size = each((80, 24), (40, 12))
+  var player = player_at(size, start), undisturbed = player_at(size, start)
+  player.press(each("+++---", "=", "_"))
+  player.wait(2s)
+  expect player.sees("The traffic is fixed")
+  player.press("+")
+  player.wait(3s - tick_time)
+  expect player.sees("The traffic is fixed")
+  player.wait(tick_time)
+  undisturbed.wait(5s)
+  expect is_same(player.app.game, undisturbed.app.game)
+  expect player.frame().text() == undisturbed.frame().text() and not player.sees("+- cars")
+}
+
+test "the notice doesn't follow you into the list or another game" {
+  expect not after_pressing("c1+{each("c", "r", "c0", "c0+")}").sees("fixed")
+}
+
+// Sets the pace in a pause, and goes on.
+fn Player.set_pace(edit self, kmh: Int) {
+  if not @app.game.is_paused { @press("p") }
+  steps = (kmh - @app.game.pedals.pace_kmh) / 2
+  @press("{(if steps > 0 { up } else { down }).repeat(steps.abs())}p")
+}
+
+test "a challenge always shows its goal, and how much of the ten seconds has been held" {
+  var player = player_at((each(40, 44, 45, 69, 70, 80), each(12, 24)), "c1")
+  expect player.sees_line("goal 47 km/h held 0.0 of 10 s")
+  player.set_pace(26)
+  player.wait(20s)
+  player.set_pace(48)
+  player.wait(42s)
+  expect player.sees_line("goal 47 km/h held 5.0 of 10 s")
+  expect not player.frame().text().lines()[1].contains("…")
+  player.press(" ")
+  player.wait(1s)
+  expect player.sees_line("goal 47 km/h held 0.0 of 10 s")
+}
