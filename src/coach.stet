@@ -41,11 +41,17 @@ table classify(verdict: Verdict, flow: Flow, has_queue: Bool) -> Situation {
   :no_jam  | :uneven   | _     => :rippling
 }
 
+pub fn mood(game: Game) -> Mood {
+  if not game.has_ended() { return situation(game).mood }
+  if game.attempt?.win() is none { :bad } else { :good }
+}
+
 // The title, with the challenge's clock, or else the jam's while there's one to show.
 pub fn headline(game: Game) -> Text {
   title = situation(game).title
   if game.attempt is some(attempt) {
-    "{title} {tenths_text(attempt.tenths())}"
+    ending = if attempt.win() is none { "TIME IS UP" } else { "YOU WIN" }
+    "{if attempt.has_ended() { ending } else { title }} {tenths_text(attempt.tenths())}"
   } else if game.judge.verdict is :no_jam {
     title
   } else {
@@ -54,6 +60,7 @@ pub fn headline(game: Game) -> Text {
 }
 
 pub fn advice(game: Game) -> Text {
+  if game.has_ended() { return "Press r to try again, or c for another challenge." }
   if game.attempt is some(attempt) {
     cue = next_cue(game, attempt)
     return "{order(game.pedals.pace_kmh, cue.kmh)}{cue.reason}."

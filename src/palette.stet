@@ -1,5 +1,6 @@
 // The colors, which are all among the 256 that nearly every terminal has.
 import extra/tui { Color, Style }
+import ./challenge { Medal }
 import ./units { Speed, to_kmh }
 
 pub const yours: Color = :numbered(39)
@@ -9,6 +10,12 @@ pub const amber: Color = :numbered(214)
 pub const green: Color = :numbered(40)
 
 pub const muted_text = Style { color: muted }
+
+pub table of_medal(medal: Medal) -> Color {
+  :gold   => :numbered(220)
+  :silver => :numbered(250)
+  :bronze => :numbered(173)
+}
 
 // Reds and oranges are a crawl, and anything from yellow up is fast enough to clear a jam.
 pub table of_kmh(kmh: Int) -> Color {

@@ -10,6 +10,7 @@ import ./judge { Verdict }
 import ./key_line { Offer }
 import ./list_view
 import ./palette { muted_text }
+import ./result_view
 import ./ring_view
 import ./trace_view
 import ./units { tick_time }
@@ -59,10 +60,15 @@ pub fn show(edit app: App) {
   } else {
     status_line(app.game)
     if app.game.attempt is some(attempt) { goal_line(attempt) }
-    ui.with_size((columns, rows) => road_and_trace(app.game, columns, rows))
+    ui.with_size((columns, rows) => {
+      road_and_trace(app.game, columns, rows)
+      if app.game.attempt is some(attempt) and attempt.has_ended() {
+        result_view.show(attempt, is_roomy: columns >= 50 and rows >= 14)
+      }
+    })
   }
 
-  if app.refusals > 0 {
+  if app.refusals > 0 and not app.game.has_ended() {
     ui.text(fixed_notice, style: Style { color: palette.amber, bold: true }, align: :center)
   } else {
     key_line.show(offers(app))
@@ -70,7 +76,7 @@ pub fn show(edit app: App) {
 }
 
 fn status_line(game: Game) {
-  style = Style { color: mood_color(coach.situation(game).mood), bold: true, reverse: true }
+  style = Style { color: mood_color(coach.mood(game)), bold: true, reverse: true }
   note = if game.is_paused {
     Run { text: " {coach.pause_note(game)}", style: Style { bold: true } }
   } else {
@@ -114,6 +120,10 @@ fn offers(app: App) -> List<Offer> {
     return [("1-5", "start"), ("0", "free play"), ("c", "back"), ("q", "quit")]
   }
 
+  if app.game.has_ended() {
+    return [("r", "try again"), ("c", "challenges"), ("q", "quit")]
+  }
+
   var all: List<Offer> = [("space", "brake"), ("↑↓", "pace")]
   if app.game.attempt is none { all.push(("+-", "cars")) }
   all + [("p", "pause"), ("r", "restart"), ("c", "challenge"), ("q", "quit")]
@@ -134,8 +144,10 @@ fn chosen_game() -> Game? {
 }
 
 fn play(edit app: App) {
-  if app.game.attempt is not none and is_typed("+=-_") { app.refusals += 1 }
-  drive(edit app.game)
+  if not app.game.has_ended() {
+    if app.game.attempt is not none and is_typed("+=-_") { app.refusals += 1 }
+    drive(edit app.game)
+  }
 
   // Each refusal has a timer of its own, so the notice stays for its full time after the last.
   if app.refusals > 0 and ui.after("notice {app.refusals}", notice_time) { app.refusals = 0 }

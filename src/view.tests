@@ -387,12 +387,71 @@ test "a challenge always shows its goal, and how much of the ten seconds has bee
   var player = player_at((each(40, 44, 45, 69, 70, 80), each(12, 24)), "c1")
   expect player.sees_line("goal 47 km/h held 0.0 of 10 s")
   player.set_pace(26)
-  player.wait(20s)
+  player.skip(20s)
   player.set_pace(48)
-  player.wait(42s)
+  player.skip(42s)
   expect player.sees_line("goal 47 km/h held 5.0 of 10 s")
   expect not player.frame().text().lines()[1].contains("…")
   player.press(" ")
   player.wait(1s)
   expect player.sees_line("goal 47 km/h held 0.0 of 10 s")
+}
+
+// Lets time go by without drawing it, which is much quicker.
+fn Player.skip(edit self, time: Duration) {
+  for _ in 0..time.ms() / tick_time.ms() { @app.game.tick() }
+}
+
+// Starts a challenge, sets each pace at its second on the clock, and drives to the end.
+fn Player.drive(edit self, start: Str, paces: [(Int, Int)]) {
+  @press(start)
+  var now = 0
+  for (kmh, second) in paces {
+    @skip(1s * (second - now))
+    @set_pace(kmh)
+    now = second
+  }
+
+  // The last few ticks go through the view.
+  while @app.game.attempt is some(now_at) and now_at.held_ticks < 195 and now_at.ticks < 3595 {
+    @skip(tick_time)
+  }
+
+  @wait(1s)
+}
+
+const gold_drive = [(12, 0), (40, 8), (50, 14)]
+const silver_drive = [(26, 0), (48, 20)]
+const bronze_drive = [(26, 0), (48, 40)]
+
+test "a win shows its time, its medal and what the next medal takes" {
+  var player = player_at(each((80, 24), (40, 12)), "")
+  player.drive("c1", silver_drive)
+  expect player.sees("YOU WIN 1:07.0")
+  expect player.sees("Silver in 1:07.0") and player.sees("Gold takes 0:55.")
+  player.drive("r", bronze_drive)
+  expect player.sees("Bronze in 1:26.9") and player.sees("Silver takes 1:25.")
+  player.drive("r", gold_drive)
+  expect player.sees("Gold in 0:42.0") and not player.sees("takes")
+}
+
+test "time is up at three minutes, whether or not the jam was cleared" {
+  var player = player_at((40, 12), "")
+  player.drive("c1", [(each(30, 50), 0)])
+  expect player.sees("TIME IS UP 3:00.0") and player.sees("Time is up at 3:00.0")
+}
+
+test "the result stays until r, c or q" {
+  var player = after_pressing("")
+  player.drive("c1", gold_drive)
+  (screen, game) = (player.frame().text(), player.app.game)
+  expect player.sees_line("r try again c challenges q quit")
+  for keys in [" ", up, down, "+", "-", "p", "0", "2", "\r", "cc"] {
+    player.press(keys)
+    player.wait(1s)
+    expect player.frame().text() == screen and is_same(player.app.game, game)
+  }
+
+  player.press("r")
+  expect player.sees("JAM 0:00.0") and not player.sees("Gold in")
 }
