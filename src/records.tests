@@ -1,0 +1,135 @@
+import system { FakeDisk, FakeEnv, FakeLog }
+import tasks
+import ./challenge { Challenge }
+import ./game { Game }
+
+with Env = FakeEnv { vars: Map.of_pairs([("HOME", "/home/ann")]) },
+  Fs, Disk, FileInfo, FileControl = FakeDisk.new(),
+  Log = FakeLog.new()
+
+const place: Path = "/home/ann/.local/state/ringroad"
+const path: Path = "/home/ann/.local/state/ringroad/best-times.json"
+
+// Only driving makes a win. This sets each pace at its second on the clock.
+fn drive(challenge: Challenge, paces: [(Int, Int)]) -> Win {
+  var game = Game.start(challenge)
+  game.is_paused = false
+  while game.attempt is some(attempt) and not attempt.has_ended() {
+    for (kmh, seconds) in paces {
+      if attempt.ticks != seconds * 20 { continue }
+      while game.pedals.pace_kmh > kmh { game.pedals.slow_down() }
+      while game.pedals.pace_kmh < kmh { game.pedals.speed_up() }
+    }
+
+    game.tick()
+  }
+
+  game.attempt?.win() else panic("it didn't win")
+}
+
+const fast = drive(:one, [(12, 0), (40, 8), (50, 14)])  // 0:42.0
+const slow = drive(:one, [(26, 0), (48, 20)])           // 1:07.0
+const second = drive(:two, [(16, 0), (44, 20)])         // 0:51.3
+
+fn listed(records: Records) -> List<Int> { Challenge.all.map(it => records.best.of(it) else 0) }
+
+fn opened() -> Records {
+  var records = Records.new()
+  records.refresh()
+  records
+}
+
+fn put(contents: Str) {
+  io.make_private_folders(place)
+  io.save(path, contents)
+}
+
+test "a win is there for the next game, and only a faster one replaces it" {
+  var records = opened()
+  expect Fs.files.size == 0 and not io.exists("/home/ann/.local")
+  expect records.add(slow) is none and listed(opened()) == [670, 0, 0, 0, 0]
+  expect records.add(slow) == 670 and records.add(fast) == 670 and records.add(slow) == 420
+  expect records.trouble is none and opened().trouble is none
+  expect io.read_text(path) == "\{\"tenths\":[420,null,null,null,null]}\n"
+}
+
+test "XDG_STATE_HOME comes before HOME" {
+  Env.vars["XDG_STATE_HOME"] = "/state"
+  var records = opened()
+  _ = records.add(fast)
+  expect Fs.files.keys() == ["/state/ringroad/best-times.json"]
+}
+
+test "a game that was opened earlier doesn't write over another's time" {
+  var one = opened(), other = opened()
+  _ = one.add(fast)
+  expect other.add(slow) == 420 and other.add(second) is none
+  expect listed(opened()) == [420, 513, 0, 0, 0]
+}
+
+test "games that save at the same moment keep every best time" {
+  troubles = tasks.map([slow, second, fast, slow], win => {
+    var records = Records.new()
+    _ = records.add(win)
+    records.trouble
+  })
+
+  expect troubles.all(trouble => trouble is none) and listed(opened()) == [420, 513, 0, 0, 0]
+}
+
+test "a save that's cut off at any point loses no earlier time" {
+  var records = opened()
+  _ = records.add(slow)
+  _ = records.add(second)
+  Disk.power_loss_after = each(0..12)
+  _ = records.add(fast)
+  Disk.restart(each(0..10))
+
+  var next = opened()
+  first = if records.trouble is none { [420, 420] } else { [420, 670] }
+  expect next.trouble is none and first.any(time => listed(next) == [time, 513, 0, 0, 0])
+  _ = next.add(fast)
+  expect next.trouble is none and listed(opened()) == [420, 513, 0, 0, 0]
+}
+
+test "what can't be read is left untouched, and the win still counts in this game" {
+  junk = each(
+    "",
+    "junk",
+    "\{}",
+    "null",
+    `{"tenths":[420,null,null,null,null]`,
+    `{"tenths":[420,null,null,null]}`,
+    `{"tenths":[420,null,null,null,null,null]}`,
+    `{"tenths":[99,null,null,null,null]}`,
+    `{"tenths":[1801,null,null,null,null]}`,
+    `{"tenths":[420.5,null,null,null,null]}`,
+    `{"tenths":[420,null,null,null,null],"more":1}`,
+    " ".repeat(5000),
+  )
+
+  put(junk)
+  var records = opened()
+  expect records.trouble == :unreadable and records.add(slow) is none
+  expect records.trouble == :unreadable and listed(records) == [670, 0, 0, 0, 0]
+  expect io.read_text(path) == junk and Fs.files.size == 1
+}
+
+test "a win that can't be written is compared with the file, and saved with the next that can be" {
+  var first = opened(), records = opened()
+  _ = first.add(slow)
+  room = replace(edit Fs.free_bytes, 0)
+  expect records.add(fast) == 670 and records.trouble == :unsaved
+  records.refresh()
+  expect records.trouble == :unsaved and listed(opened()) == [670, 0, 0, 0, 0]
+
+  Fs.free_bytes = room
+  expect records.add(second) is none and records.trouble is none
+  expect listed(opened()) == [420, 513, 0, 0, 0]
+}
+
+test "with no home, nothing is written anywhere" {
+  Env.vars.clear()
+  var records = opened()
+  expect records.add(fast) is none and records.trouble == :unreadable and Fs.files.size == 0
+}
