@@ -6,7 +6,11 @@ import io
 import screen_io { ScreenIo }
 import terminal
 import extra/term_ui as ui
+import ./records { Records }
 import ./view { App }
+
+// Only a win writes anything.
+claim never uses files except [files.read, Records.add]
 
 // Drive one car on a crowded loop, start a phantom jam, and try to smooth it away.
 data Options is cli.Cli {}

@@ -10,6 +10,7 @@ pub const amber: Color = :numbered(214)
 pub const green: Color = :numbered(40)
 
 pub const muted_text = Style { color: muted }
+pub const warning_text = Style { color: amber, bold: true }
 
 pub table of_medal(medal: Medal) -> Color {
   :gold   => :numbered(220)

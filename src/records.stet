@@ -12,7 +12,10 @@ const max_bytes = 4096
 // How long to wait for another game to finish saving. The screen stands still meanwhile.
 const patience = 2s
 
-pub type Trouble = unreadable | unsaved
+pub table Trouble | words: Str {
+  unreadable      | "Your best times can't be read."
+  unsaved         | "Your best times can't be written."
+}
 
 pub type Records {
   // The best of all that this game has read or won, whether or not it's in the file.
@@ -52,7 +55,7 @@ pub fn Records.add(edit self, win: Win) -> WinningTime? {
 
 // Returns what the file held. Other games wait their turn, so none of their times is written over.
 fn save(known: BestTimes, win: Win) -> BestTimes {
-  io.make_private_folders(folder())
+  if not io.exists(folder()) { io.make_private_folders(folder()) }
   var found = BestTimes.new()
   io.update(file(), max_bytes, patience, contents => {
     found = decode(contents)
@@ -84,7 +87,8 @@ fn decode(contents: [u8]?) -> BestTimes {
 fn file() -> Path { "{folder()}/best-times.json" }
 
 fn folder() -> Path {
-  settings.path("XDG_STATE_HOME/ringroad")
-    else settings.path("HOME/.local/state/ringroad")
-    else fail settings.invalid("HOME", "it isn't set")
+  // By the XDG rules, a relative path is ignored.
+  state = settings.path("XDG_STATE_HOME/ringroad")
+  if state is some(path) and path.display().starts_with("/") { return path }
+  settings.path("HOME/.local/state/ringroad") else fail settings.invalid("HOME", "it isn't set")
 }

@@ -53,11 +53,13 @@ test "a win is there for the next game, and only a faster one replaces it" {
   expect io.read_text(path) == "\{\"tenths\":[420,null,null,null,null]}\n"
 }
 
-test "XDG_STATE_HOME comes before HOME" {
-  Env.vars["XDG_STATE_HOME"] = "/state"
+test "XDG_STATE_HOME comes before HOME, unless it's empty or relative" {
+  (state, used) =
+    each(("/state", "/state"), ("", "/home/ann/.local/state"), ("a", "/home/ann/.local/state"))
+  Env.vars["XDG_STATE_HOME"] = state
   var records = opened()
   _ = records.add(fast)
-  expect Fs.files.keys() == ["/state/ringroad/best-times.json"]
+  expect Fs.files.keys() == ["{used}/ringroad/best-times.json"]
 }
 
 test "a game that was opened earlier doesn't write over another's time" {

@@ -2,29 +2,49 @@
 import extra/term_ui as ui
 import extra/tui { Run, Style }
 import ./attempt { Attempt, Win }
-import ./challenge { seconds_text, tenths_text }
+import ./challenge { WinningTime, seconds_text, tenths_text }
 import ./palette
+import ./records { Trouble }
 
-pub fn show(attempt: Attempt, is_roomy: Bool) {
-  (width, padding) = if is_roomy { (44, (2, 1)) } else { (38, (1, 0)) }
+pub fn show(attempt: Attempt, previous: WinningTime?, trouble: Trouble?, is_roomy: Bool) {
+  (width, padding) = if is_roomy { (44, (2, 1)) } else { (40, (1, 0)) }
   title = "Challenge {attempt.challenge.number()}"
   ui.overlay(:center, width: :fixed(width), () => {
     ui.panel(title, gap: padding.1, padding: padding, () => {
-      if attempt.win() is some(win) { won(win) } else { out_of_time(attempt) }
+      if attempt.win() is some(win) { won(win, previous, trouble) } else { out_of_time(attempt) }
     })
   })
 }
 
-fn won(win: Win) {
+fn won(win: Win, previous: WinningTime?, trouble: Trouble?) {
   medal = win.challenge.medal(win.time)
   banner("{medal.title} in {tenths_text(win.time)}", palette.of_medal(medal))
   ui.column(() => {
+    compare(win.time, previous, trouble)
     if win.challenge.next_medal(medal) is some((next, seconds)) {
       line("{next.title} takes {seconds_text(seconds)}.")
     } else {
       line("There's no higher medal.")
     }
   })
+
+  if trouble is some(kind) {
+    ui.column(() => {
+      line("This win wasn't saved.", palette.warning_text)
+      line(kind.words, palette.warning_text)
+    })
+  }
+}
+
+fn compare(time: WinningTime, previous: WinningTime?, trouble: Trouble?) {
+  if previous is none and trouble == :unreadable { return line("Previous best: unknown") }
+
+  line("Previous best: {previous.map(best => tenths_text(best)) else "none"}")
+  if previous is some(best) and time >= best {
+    line(if time == best { "A tie doesn't beat it." } else { "You didn't beat it." })
+  } else {
+    line("A new best!", Style { color: palette.green, bold: true })
+  }
 }
 
 fn out_of_time(attempt: Attempt) {

@@ -2,7 +2,7 @@
 import extra/term_ui as ui
 import extra/tui { Color, Run, Style }
 import ./attempt { Attempt }
-import ./challenge { Challenge }
+import ./challenge { Challenge, WinningTime }
 import ./coach { Mood }
 import ./dashboard
 import ./game { Game }
@@ -10,6 +10,7 @@ import ./judge { Verdict }
 import ./key_line { Offer }
 import ./list_view
 import ./palette { muted_text }
+import ./records { Records }
 import ./result_view
 import ./ring_view
 import ./trace_view
@@ -24,6 +25,9 @@ pub type App {
   is_choosing: Bool = false,
   // How many times + or - has been refused since the notice about that went up.
   refusals: Size = 0,
+  records: Records = Records.new(),
+  // The best time that the latest win was up against.
+  previous_best: WinningTime? = none,
 }
 
 pub fn App.new() -> App { App {} }
@@ -56,20 +60,21 @@ pub fn show(edit app: App) {
   if app.is_choosing { choose(edit app) } else { play(edit app) }
 
   if app.is_choosing {
-    list_view.show()
+    list_view.show(app.records)
   } else {
     status_line(app.game)
     if app.game.attempt is some(attempt) { goal_line(attempt) }
     ui.with_size((columns, rows) => {
       road_and_trace(app.game, columns, rows)
       if app.game.attempt is some(attempt) and attempt.has_ended() {
-        result_view.show(attempt, is_roomy: columns >= 50 and rows >= 14)
+        is_roomy = columns >= 50 and rows >= 14
+        result_view.show(attempt, app.previous_best, app.records.trouble, is_roomy)
       }
     })
   }
 
   if app.refusals > 0 and not app.game.has_ended() {
-    ui.text(fixed_notice, style: Style { color: palette.amber, bold: true }, align: :center)
+    ui.text(fixed_notice, style: palette.warning_text, align: :center)
   } else {
     key_line.show(offers(app))
   }
@@ -105,7 +110,8 @@ fn road_and_trace(game: Game, columns: Size, rows: Size) {
 
   ui.row(height: :fill, gap: 1, () => {
     ui.canvas(width: :fixed(ring_columns), (edit frame) => {
-      if has_dashboard { dashboard.draw(edit frame, game) }
+      // A challenge's result would cut across the readings.
+      if has_dashboard and not game.has_ended() { dashboard.draw(edit frame, game) }
       ring_view.draw(edit frame, game.road)
     })
 
@@ -154,8 +160,10 @@ fn play(edit app: App) {
   if is_typed("rR") { (app.game, app.refusals) = (app.game.restarted(), 0) }
   if is_typed("cC") {
     (app.is_choosing, app.refusals) = (true, 0)
+    app.records.refresh()
   } else if app.game.is_running() and ui.every("tick", tick_time) {
     app.game.tick()
+    if app.game.attempt?.win() is some(win) { app.previous_best = app.records.add(win) }
   }
 }
 

@@ -1,6 +1,12 @@
 // A Session runs the view with no terminal.
+import io
+import system { FakeDisk, FakeEnv, FakeLog }
 import extra/tui { Frame }
 import ./units { to_kmh }
+
+with Env = FakeEnv { vars: Map.of_pairs([("XDG_STATE_HOME", "/state")]) },
+  Fs, Disk, FileInfo, FileControl = FakeDisk.new(),
+  Log = FakeLog.new()
 
 const up = "\x1b[A"
 const down = "\x1b[B"
@@ -424,21 +430,36 @@ const gold_drive = [(12, 0), (40, 8), (50, 14)]
 const silver_drive = [(26, 0), (48, 20)]
 const bronze_drive = [(26, 0), (48, 40)]
 
-test "a win shows its time, its medal and what the next medal takes" {
-  var player = player_at(each((80, 24), (40, 12)), "")
+fn Player.sees_all(edit self, lines: [Str]) -> Bool { lines.all(words => @sees_line(words)) }
+
+test "a win shows its time, its medal, your previous best and what the next medal takes" {
+  size = each((80, 24), (40, 12))
+  var player = player_at(size, "")
   player.drive("c1", silver_drive)
   expect player.sees("YOU WIN 1:07.0")
   expect player.sees("Silver in 1:07.0") and player.sees("Gold takes 0:55.")
+  expect player.sees_all(["Previous best: none", "A new best!"])
+  player.drive("r", silver_drive)
+  expect player.sees_all(["Silver in 1:07.0", "Previous best: 1:07.0", "A tie doesn't beat it."])
+  expect not player.sees("new best")
   player.drive("r", bronze_drive)
+  expect player.sees_all(["Previous best: 1:07.0", "You didn't beat it."])
   expect player.sees("Bronze in 1:26.9") and player.sees("Silver takes 1:25.")
+
+  var later = player_at(size, "c")
+  expect later.sees_all(["0:55 1:07.0 silver", "1:00 - -", "1:15 - -", "1:30 - -", "1:45 - -"])
+
   player.drive("r", gold_drive)
   expect player.sees("Gold in 0:42.0") and not player.sees("takes")
+  expect player.sees_all(["Previous best: 1:07.0", "A new best!"]) and not player.sees("saved")
 }
 
-test "time is up at three minutes, whether or not the jam was cleared" {
+test "time is up at three minutes, whether or not the jam was cleared, and nothing is saved" {
   var player = player_at((40, 12), "")
   player.drive("c1", [(each(30, 50), 0)])
   expect player.sees("TIME IS UP 3:00.0") and player.sees("Time is up at 3:00.0")
+  player.press("cq")
+  expect not io.exists("/state")
 }
 
 test "the result stays until r, c or q" {
@@ -454,4 +475,36 @@ test "the result stays until r, c or q" {
 
   player.press("r")
   expect player.sees("JAM 0:00.0") and not player.sees("Gold in")
+}
+
+test "each game takes account of the others' wins" {
+  var first = after_pressing(""), second = after_pressing("cc"), watcher = after_pressing("cc")
+  first.drive("c1", gold_drive)
+  second.drive("c1", silver_drive)
+  expect second.sees_all(["Silver in 1:07.0", "Previous best: 0:42.0", "You didn't beat it."])
+  second.drive("c2", [(16, 0), (44, 20)])
+  expect second.sees_all(["Gold in 0:51.3", "A new best!"])
+  watcher.press("c")
+  expect watcher.sees_all(["0:55 0:42.0 gold", "1:00 0:51.3 gold"])
+}
+
+test "with junk for saved times, a win is shown, and said not to be saved" {
+  io.make_private_folders("/state/ringroad")
+  io.save("/state/ringroad/best-times.json", "junk")
+  var player = player_at(each((80, 24), (40, 12)), "c")
+  expect player.sees("Your best times can't be read.")
+  player.drive("1", silver_drive)
+  expect player.sees_all(["Silver in 1:07.0", "Previous best: unknown", "Gold takes 0:55."])
+  expect player.sees_all(["This win wasn't saved.", "Your best times can't be read."])
+  expect not player.sees("new best") and io.read_text("/state/ringroad/best-times.json") == "junk"
+}
+
+test "if the times can't be written, a win is shown, and said not to be saved" {
+  Fs.free_bytes = 0
+  var player = player_at(each((80, 24), (50, 18), (40, 12)), "")
+  player.drive("c1", silver_drive)
+  expect player.sees_all(["YOU WIN", "goal 47", "Silver in 1:07.0", "A new best!", "r try again"])
+  expect player.sees_all(["This win wasn't saved.", "Your best times can't be written."])
+  player.press("c")
+  expect player.sees_all(["0:55 1:07.0 silver", "Your best times can't be written.", "q quit"])
 }
