@@ -1,7 +1,6 @@
 import system { FakeDisk, FakeEnv, FakeLog }
 import tasks
-import ./challenge { Challenge }
-import ./game { Game }
+import ./wins { fast, listed, opened, second, slow }
 
 with Env = FakeEnv { vars: Map.of_pairs([("HOME", "/home/ann")]) },
   Fs, Disk, FileInfo, FileControl = FakeDisk.new(),
@@ -9,35 +8,6 @@ with Env = FakeEnv { vars: Map.of_pairs([("HOME", "/home/ann")]) },
 
 const place: Path = "/home/ann/.local/state/ringroad"
 const path: Path = "/home/ann/.local/state/ringroad/best-times.json"
-
-// Only driving makes a win. This sets each pace at its second on the clock.
-fn drive(challenge: Challenge, paces: [(Int, Int)]) -> Win {
-  var game = Game.start(challenge)
-  game.is_paused = false
-  while game.attempt is some(attempt) and not attempt.has_ended() {
-    for (kmh, seconds) in paces {
-      if attempt.ticks != seconds * 20 { continue }
-      while game.pedals.pace_kmh > kmh { game.pedals.slow_down() }
-      while game.pedals.pace_kmh < kmh { game.pedals.speed_up() }
-    }
-
-    game.tick()
-  }
-
-  game.attempt?.win() else panic("it didn't win")
-}
-
-const fast = drive(:one, [(12, 0), (40, 8), (50, 14)])  // 0:42.0
-const slow = drive(:one, [(26, 0), (48, 20)])           // 1:07.0
-const second = drive(:two, [(16, 0), (44, 20)])         // 0:51.3
-
-fn listed(records: Records) -> List<Int> { Challenge.all.map(it => records.best.of(it) else 0) }
-
-fn opened() -> Records {
-  var records = Records.new()
-  records.refresh()
-  records
-}
 
 fn put(contents: Str) {
   io.make_private_folders(place)

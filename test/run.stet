@@ -22,6 +22,8 @@ fn main() {
     output: :terminal,
     rows: 24,
     columns: 80,
+    // The list reads the best times, which mustn't be the real ones.
+    settings: [exec.EnvVar { name: "XDG_STATE_HOME", value: "/nonexistent" }],
     input_permit: exec.any_input(),
   }
 
@@ -34,6 +36,10 @@ fn main() {
   wait_for(terminal, edit screen, "JAM")
   terminal.add("p".bytes)
   wait_for(terminal, edit screen, "PAUSED")
+  terminal.add("c".bytes)
+  wait_for(terminal, edit screen, "Challenges")
+  terminal.add("5".bytes)
+  wait_for(terminal, edit screen, "goal 31 km/h")
   terminal.add("q".bytes)
 
   // Read to the end, since it can't end while the terminal's buffer is full.
