@@ -4,7 +4,7 @@ import json
 import settings
 import ./attempt { Win }
 import ./best_times { BestTimes, keeps }
-import ./challenge { WinningTime }
+import ./challenge { Challenge, WinningTime }
 
 // The times take about forty bytes, so a much larger file is junk.
 const max_bytes = 4096
@@ -69,6 +69,13 @@ fn save(known: BestTimes, win: Win) -> BestTimes {
 fn updated(saved: BestTimes, known: BestTimes, win: Win) -> BestTimes {
   claim keeps(result, saved) and keeps(result, known)
   claim result.of(win.challenge) is some(time) and time <= win.time
+
+  // No time is made up.
+  claim every challenge in Challenge.all {
+    result.of(challenge) == saved.of(challenge)
+      or result.of(challenge) == known.of(challenge)
+      or (challenge == win.challenge and result.of(challenge) == win.time)
+  }
 
   var times = saved
   times.merge(known)
