@@ -53,12 +53,20 @@ None.
   brakes and waited 60 seconds. It's paused, with a pace of 50 and the clock at zero.
 - The clock counts game time in tenths of a second, rounded up. Medals and best times go by the time
   that's shown, so two drives that show the same time tie, and a tie isn't a new best.
-- A win at exactly 3:00.0 counts. Jams begin and clear as in free play, and neither ends a challenge.
+- A win at exactly 3:00.0 counts. Jams begin and clear as in free play, and neither ends a
+  challenge.
 - The top line names a pace of 20 km/h until the traffic is even, and then the first pace above the
   goal. That's a safe way to win, and not the way to gold.
 - `+` and `-` say that the traffic is fixed, in place of the line of keys, for three seconds.
 - Once it has ended, only `r`, `c` and `q` do anything. `c` and `c` come back to the result.
-- The best times are read again whenever the list opens, and at each win, so other games' wins count.
-- A win that couldn't be saved still counts until you quit, and is saved with the next win that can be.
+- If the saved times can't be read and this game knows no earlier one, a win's previous best is
+  "unknown", and it isn't called a new best.
+- A win waits up to two seconds for another game to finish saving, and then says that it wasn't
+  saved.
+- The best times are read again whenever the list opens, and at each win, so other games' wins
+  count.
+- A win that couldn't be saved still counts until you quit, and is saved with the next win that can
+  be.
 - A file of times that has anything unexpected in it, such as a time under 0:10.0 or over 3:00.0, is
-  one that can't be read. A believable time that was put there by hand can't be told from a real one.
+  one that can't be read. A believable time that was put there by hand can't be told from a real
+  one.
