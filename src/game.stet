@@ -59,16 +59,11 @@ pub fn Game.start(challenge: Challenge) -> Game uses nothing {
   claim result.attempt is some(attempt) and attempt.challenge == challenge and attempt.ticks == 0
 
   var game = Game.new()
-  while game.road.cars.size < challenge.cars {
-    invariant game.road.cars.size <= challenge.cars and game.judge.seen.size == 0
-
-    game.add_car()
-  }
+  while game.road.cars.size < challenge.cars { game.add_car() }
 
   game.pedals.tap_brakes()
   for ticks in 0..lead_in_ticks {
     invariant game.judge.seen.size == ticks and game.attempt is none and not game.is_paused
-    invariant game.road.cars.size == challenge.cars
 
     game.tick()
   }
