@@ -1,7 +1,10 @@
 # Notes
 
 ## Open questions about the spec
-None.
+- Should a win count as a best time if `u` was used on the way? The ticket doesn't say. For now it
+  does, medal and all, since otherwise a slip would still mean driving it all again. Rule 8 is read
+  as allowing that: what's left after `u` is one unbroken drive from the standard start, and its
+  keys give the same time without `u`. The file doesn't record which times had that help.
 
 ## Rules that must always hold
 1. Cars never overlap or pass through each other, even where the loop joins, whatever I press.
@@ -13,13 +16,16 @@ None.
 5. With up to 33 cars, patient driving really dissolves the jam, and so does doing just what the
    status line says.
 6. My car is always on the road, and adding or removing traffic moves no other car.
-7. Nothing moves while the game is paused.
+7. Nothing moves while the game is paused, though `u` can put an earlier moment in its place.
 8. A best time is always one that was really driven, in that challenge, from its standard start,
    with its own cars, to a win. Every run starts the same, and the same keys at the same moments
    give the same time.
 9. A best time is never lost or replaced by a slower one, even with two games open at once, or one
    killed while saving.
 10. Doing just what the top line says wins every challenge.
+11. After going back with `u`, the traffic does exactly what it would have done from that moment,
+    given the same keys.
+12. A game in which I never press `u` plays just as it would without that key, and as smoothly.
 
 ## Other rules that a player would notice
 - The loop is 396 m long, and starts with 22 cars at 50 km/h. Nothing is random.
@@ -47,6 +53,11 @@ None.
 - If the terminal can't keep up, the game slows down, and doesn't skip ahead.
 - Queued cars may look joined on a small screen.
 - The trace's scale counts seconds from now, out to 90 either way.
+- `u` keeps the keys that were pressed at the very moment that it goes back to, and takes back all
+  later ones. If it can't go back, it keeps the keys of this moment, and only pauses.
+- `u` then says that there's nothing to take back, in place of the line of keys, for three seconds
+  or until the game goes on.
+- The line of keys fits on one line from 72 columns.
 
 ### In a challenge
 - The start is what free play would have if you added the cars at its first instant, tapped the
@@ -58,7 +69,10 @@ None.
 - The top line names a pace of 20 km/h until the traffic is even, and then the first pace above the
   goal. That's a safe way to win, and not the way to gold.
 - `+` and `-` say that the traffic is fixed, in place of the line of keys, for three seconds.
-- Once it has ended, only `r`, `c` and `q` do anything. `c` and `c` come back to the result.
+- Once it has ended, only `u`, `r`, `c` and `q` do anything. `c` and `c` come back to the result.
+- `u` goes back no further than 0:00.0, and never into the minute before the start.
+- `u` takes away a win's result, but not its best time. Winning again is a new win, which is
+  compared with that one.
 - If the saved times can't be read and this game knows no earlier one, a win's previous best is
   "unknown", and it isn't called a new best.
 - A win waits up to two seconds for another game to finish saving, and then says that it wasn't
