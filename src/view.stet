@@ -10,6 +10,7 @@ import ./judge { Verdict }
 import ./key_line { Offer }
 import ./list_view
 import ./palette { muted_text }
+import ./past { Past }
 import ./records { Records }
 import ./result_view
 import ./ring_view
@@ -21,6 +22,7 @@ const notice_time = 3s
 
 pub type App {
   game: Game = Game.new(),
+  past: Past = Past.new(),
   // Whether the list of challenges is open.
   is_choosing: Bool = false,
   // How many times + or - has been refused since the notice about that went up.
@@ -32,21 +34,29 @@ pub type App {
 
 pub fn App.new() -> App { App {} }
 
+// Nothing of the last game can be brought back.
+fn App.begin(edit self, take game: Game) {
+  (@game, @past, @is_choosing, @refusals) = (game, Past.new(), false, 0)
+}
+
 // This runs again after every key or timer, so it changes the game only inside a handler.
 pub fn show(edit app: App) {
-  // Short of starting again, a jam lasts until the 200th smooth tick, whatever is pressed.
+  // Short of going back or starting again, a jam lasts until the 200th smooth tick.
   claim if old app.game.judge.verdict is :jammed {
     (app.game.judge.verdict
         == if app.game.judge.smooth_ticks >= 200 { Verdict.cleared } else { Verdict.jammed })
+      or is_typed("uU") returned true
       or is_typed("rR") returned true
       or (old app.is_choosing and chosen_game() returned some(_))
   }
 
-  // A pause stops the cars and the judge's clocks, unless the player changes the traffic.
+  // A pause stops the cars and the judge's clocks, unless the player changes the traffic or goes
+  // back.
   claim if old app.game.is_paused and app.game.is_paused {
     (app.game.road.cars == old app.game.road.cars and identical(app.game.judge, old app.game.judge))
       or is_typed("+=") returned true
       or is_typed("-_") returned true
+      or is_typed("uU") returned true
       or is_typed("rR") returned true
       or (old app.is_choosing and chosen_game() returned some(_))
   }
@@ -137,7 +147,7 @@ fn offers(app: App) -> List<Offer> {
 
 fn choose(edit app: App) {
   if is_typed("cC") { app.is_choosing = false }
-  if chosen_game() is some(game) { (app.game, app.is_choosing) = (game, false) }
+  if chosen_game() is some(game) { app.begin(game) }
 }
 
 fn chosen_game() -> Game? {
@@ -155,14 +165,19 @@ fn play(edit app: App) {
     drive(edit app.game)
   }
 
+  if is_typed("uU") {
+    app.refusals = 0
+    app.past.take_back(edit app.game)
+  }
+
   // Each refusal has a timer of its own, so the notice stays for its full time after the last.
   if app.refusals > 0 and ui.after("notice {app.refusals}", notice_time) { app.refusals = 0 }
-  if is_typed("rR") { (app.game, app.refusals) = (app.game.restarted(), 0) }
+  if is_typed("rR") { app.begin(app.game.restarted()) }
   if is_typed("cC") {
     (app.is_choosing, app.refusals) = (true, 0)
     app.records.refresh()
   } else if app.game.is_running() and ui.every("tick", tick_time) {
-    app.game.tick()
+    app.past.tick(edit app.game)
     if app.game.attempt?.win() is some(win) { app.previous_best = app.records.add(win) }
   }
 }

@@ -405,7 +405,7 @@ test "a challenge always shows its goal, and how much of the ten seconds has bee
 
 // Lets time go by without drawing it, which is much quicker.
 fn Player.skip(edit self, time: Duration) {
-  for _ in 0..time.ms() / tick_time.ms() { @app.game.tick() }
+  for _ in 0..time.ms() / tick_time.ms() { @app.past.tick(edit @app.game) }
 }
 
 // Starts a challenge, sets each pace at its second on the clock, and drives to the end.
@@ -462,7 +462,7 @@ test "time is up at three minutes, whether or not the jam was cleared, and nothi
   expect not io.exists("/state")
 }
 
-test "the result stays until r, c or q" {
+test "the result stays until u, r, c or q" {
   var player = after_pressing("")
   player.drive("c1", gold_drive)
   (screen, game) = (player.frame().text(), player.app.game)
@@ -507,4 +507,183 @@ test "if the times can't be written, a win is shown, and said not to be saved" {
   expect player.sees_all(["This win wasn't saved.", "Your best times can't be written."])
   player.press("c")
   expect player.sees_all(["0:55 1:07.0 silver", "Your best times can't be written.", "q quit"])
+}
+
+// Drives on from a pause for this long, and pauses again.
+fn Player.go_on(edit self, time: Duration) {
+  @press("p")
+  @wait(time)
+  @press("p")
+}
+
+fn free_play_at(time: Duration) -> Player {
+  var player = after_pressing("p")
+  player.go_on(time)
+  player
+}
+
+// The whole screen, with its colors.
+fn Player.picture(edit self) -> List<List<Run>> { @frame().runs() }
+
+test "u takes back a tap of the brakes, and leaves no sign of its jam" {
+  var player = free_play_at(8s)
+  at_eight = player.picture()
+  player.go_on(2s)
+  player.press(" ")
+  player.go_on(3s)
+  expect player.sees("JAM")
+
+  player.press("{each("", "p")}{each("u", "U")}")
+  player.wait(1s)
+  expect player.sees_all(["FLOWING PAUSED", "traffic 50-50 km/h"]) and player.picture() == at_eight
+  player.press("p")
+  player.skip(60s)
+  expect player.sees("FLOWING") and not player.sees("PAUSED")
+}
+
+test "u can go back to the middle of a tap, and the same jam follows" {
+  var player = free_play_at(10s)
+  player.press(" ")
+  player.go_on(6s)
+  first_time = player.picture()
+
+  player.press("u")
+  expect player.sees_all(["PAUSED", "pace BRAKING", "speed 21 km/h", "gap 17 m"])
+  expect not player.sees("JAM")
+  player.go_on(1s)
+  expect player.sees_line("speed 0 km/h")
+  player.go_on(4s)
+  expect player.sees_all(["JAM 0:03", "speed 23 km/h", "gap 73 m"])
+  expect player.app.game.judge.jam_ticks / 2 == 38 and player.picture() == first_time
+}
+
+test "u takes back added cars and a change of pace, once it goes back past them" {
+  var player = free_play_at(10s)
+  player.press("+++{down.repeat(5)}")
+  player.go_on(7s)
+  player.press("u")
+  expect player.sees_all(["cars 25", "pace 40 km/h", "JAM"])
+  player.press("u")
+  expect player.sees_all(["cars 22", "pace 50 km/h", "FLOWING"])
+}
+
+fn sped_up_too_soon(time_since: Duration) -> Player {
+  var player = after_pressing("c5")
+  player.set_pace(16)
+  player.skip(20s)
+  player.set_pace(32)
+  player.wait(time_since)
+  player
+}
+
+test "u takes back speeding up too soon" {
+  var player = sped_up_too_soon(3s)
+  player.press("pu")
+  expect player.sees_all(["0:18.0 PAUSED", "pace 16 km/h", "speed 16 km/h", "gap 4 m"])
+  player.go_on(5s)
+  expect player.sees_all(["0:23.0 PAUSED", "speed 16 km/h", "gap 54 m"])
+}
+
+test "keys that were pressed at the very moment that u goes back to stay pressed" {
+  var player = sped_up_too_soon(5s)
+  player.press("pu")
+  expect player.sees_all(["0:20.0 PAUSED", "pace 32 km/h"])
+}
+
+test "u goes back no more than 30 seconds before the latest time" {
+  var player = after_pressing("c1p")
+  player.skip(50s)
+  player.press("p")
+  for clock in ["0:45.0", "0:40.0", "0:35.0", "0:30.0", "0:25.0", "0:20.0", "0:20.0"] {
+    player.press("u")
+    expect player.sees_line("{clock} PAUSED")
+  }
+
+  player.go_on(2s)
+  expect player.sees("0:22.0")
+  player.press("u")
+  expect player.sees_line("0:20.0 PAUSED")
+}
+
+test "u takes the result away, and time can be up again" {
+  var player = after_pressing("")
+  player.drive("c1", [(50, 0)])
+  result = player.picture()
+  player.press("u")
+  expect player.sees_all(["2:55.0 PAUSED", "speed 50 km/h", "gap 33 m"])
+  expect not player.sees("Time is up")
+  player.press("p")
+  player.wait(5s)
+  expect player.sees("Time is up at 3:00.0") and player.picture() == result
+}
+
+test "with less than five seconds driven, u goes back to the start and no further" {
+  var player = after_pressing(each("p", "c1", "c5"))
+  start = player.picture()
+  player.go_on(1s)
+  player.press(up)
+  player.go_on(2s)
+  expect player.sees_line("pace 52 km/h")
+  player.press("u")
+  expect player.sees_line("pace 50 km/h") and player.picture() == start
+}
+
+test "u doesn't take back r, or a choice from the list" {
+  (first, again, fresh) = each(
+    (" ", "r", ""),
+    (" ", "c0", ""),
+    (" ", "c2", "c2"),
+    ("c1p", "r", "c1"),
+    ("c1p", "c1", "c1"),
+    ("c1p", "c0", ""),
+  )
+
+  var player = after_pressing(first), other = after_pressing("{fresh}u")
+  player.wait(6s)
+  expect player.sees("JAM")
+  player.press("{again}u")
+  expect player.sees("PAUSED") and player.picture() == other.picture()
+  expect is_same(player.app.game, other.app.game)
+}
+
+test "in the list, u does nothing, and the list leaves as much to take back" {
+  start = each(" ", "c1p")
+  var player = after_pressing(start), other = after_pressing(start)
+  player.wait(6s)
+  other.wait(6s)
+  if each(false, true) {
+    player.press("p")
+    other.press("p")
+  }
+
+  player.press("cuc")
+  expect player.picture() == other.picture()
+  player.press("u")
+  other.press("u")
+  expect player.picture() == other.picture() and is_same(player.app.game, other.app.game)
+}
+
+test "a win after u has the time that its keys give without u, and is saved" {
+  var player = sped_up_too_soon(3s)
+  player.press("u")
+  player.drive("p", [(32, 32)])  // That's at 0:50, since the clock is at 0:18.
+  expect player.sees_all(["Gold in 1:39.3", "A new best!"])
+  var later = after_pressing("c")
+  expect later.sees_line("1:45 1:39.3 gold")
+}
+
+test "u takes away a win's result and its held seconds, but not its best time" {
+  var player = after_pressing("")
+  player.drive("c1", gold_drive)
+  player.press("u")
+  expect player.sees_all(["0:37.0 PAUSED", "held 5.0 of 10 s"]) and not player.sees("Gold in")
+  player.press("p")
+  player.wait(5s)
+  expect player.sees_all(["Gold in 0:42.0", "Previous best: 0:42.0", "A tie doesn't beat it."])
+
+  player.press("u")
+  player.drive("{down.repeat(3)}p", [(48, 5)])
+  expect player.sees_all(["Previous best: 0:42.0", "You didn't beat it."])
+  var later = after_pressing("c")
+  expect later.sees_line("0:55 0:42.0 gold")
 }
