@@ -137,12 +137,12 @@ fn offers(app: App) -> List<Offer> {
   }
 
   if app.game.has_ended() {
-    return [("r", "try again"), ("c", "challenges"), ("q", "quit")]
+    return [("u", "undo"), ("r", "try again"), ("c", "challenges"), ("q", "quit")]
   }
 
   var all: List<Offer> = [("space", "brake"), ("↑↓", "pace")]
   if app.game.attempt is none { all.push(("+-", "cars")) }
-  all + [("p", "pause"), ("r", "restart"), ("c", "challenge"), ("q", "quit")]
+  all + [("p", "pause"), ("u", "undo"), ("r", "restart"), ("c", "challenge"), ("q", "quit")]
 }
 
 fn choose(edit app: App) {

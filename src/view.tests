@@ -225,11 +225,11 @@ test "the game can be drawn at any size, and a small screen keeps the readings" 
 test "the ring and its tag never cover a reading, even where the dashboard only just fits" {
   (size, has_dashboard) = each(
     ((64, 22), false),
-    ((66, 25), false),
+    ((66, 26), false),
     ((76, 22), false),
     ((80, 20), false),
-    ((64, 26), true),
-    ((66, 26), true),
+    ((64, 27), true),
+    ((66, 27), true),
     ((77, 21), true),
     ((77, 22), true),
     ((80, 24), true),
@@ -280,16 +280,24 @@ fn player_at(size: (Int, Int), keys: Str) -> Player {
   player
 }
 
-test "the line of keys offers c, and is one line from 64 columns" {
-  var player = player_at((each(64..=90), 24), "")
+test "the line of keys offers u and c, and is one line from 72 columns" {
+  var player = player_at((each(72..=90), 24), "")
   last = player.frame().text().lines()[23].words().list().join(" ")
-  expect last == "space brake ↑↓ pace +- cars p pause r restart c challenge q quit"
+  expect last == "space brake ↑↓ pace +- cars p pause u undo r restart c challenge q quit"
+}
+
+test "a challenge and its result offer u too" {
+  var player = player_at((72, 24), "c1")
+  expect player.sees_line("space brake ↑↓ pace p pause u undo r restart c challenge q quit")
+  player.session.resize(each((72, 24), (40, 12)))
+  player.drive("", each(gold_drive[..], [(50, 0)][..]))
+  expect player.sees_line("u undo r try again c challenges q quit")
 }
 
 test "on a narrower screen, the line of keys breaks between two of them" {
   var player = player_at((40, 12), "")
   expect player.sees("space brake ↑↓ pace +- cars p pause\n")
-  expect player.sees("r restart c challenge q quit")
+  expect player.sees("u undo r restart c challenge q quit")
 }
 
 test "c lists the challenges, even on a small screen" {
@@ -466,7 +474,7 @@ test "the result stays until u, r, c or q" {
   var player = after_pressing("")
   player.drive("c1", gold_drive)
   (screen, game) = (player.frame().text(), player.app.game)
-  expect player.sees_line("r try again c challenges q quit")
+  expect player.sees_line("u undo r try again c challenges q quit")
   for keys in [" ", up, down, "+", "-", "p", "0", "2", "\r", "cc"] {
     player.press(keys)
     player.wait(1s)
