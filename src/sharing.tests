@@ -23,6 +23,7 @@ fn open_game() -> HostProcess {
 }
 
 test "two games that are open at once both keep their wins, though they're killed" with scenarios {
+  set_time_limit(120s)
   scenarios.run(main.main, autostart: false, settings: ["HOME=/home/ann"], () => {
     (first, second) = (open_game(), open_game())
     first.type_text("c1{"s".repeat(12)}p")

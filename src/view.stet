@@ -17,7 +17,12 @@ import ./ring_view
 import ./trace_view
 import ./units { tick_time }
 
-const fixed_notice = "The traffic is fixed in a challenge, so + and - do nothing."
+// Why a key was refused.
+table Notice    | words: Str {
+  fixed_traffic | "The traffic is fixed in a challenge, so + and - do nothing."
+  nothing_left  | "There's nothing to take back."
+}
+
 const notice_time = 3s
 
 pub type App {
@@ -25,7 +30,8 @@ pub type App {
   past: Past = Past.new(),
   // Whether the list of challenges is open.
   is_choosing: Bool = false,
-  // How many times + or - has been refused since the notice about that went up.
+  notice: Notice? = none,
+  // How many keys have been refused.
   refusals: Size = 0,
   records: Records = Records.new(),
   // The best time that the latest win was up against.
@@ -36,8 +42,10 @@ pub fn App.new() -> App { App {} }
 
 // Nothing of the last game can be brought back.
 fn App.begin(edit self, take game: Game) {
-  (@game, @past, @is_choosing, @refusals) = (game, Past.new(), false, 0)
+  (@game, @past, @is_choosing, @notice) = (game, Past.new(), false, none)
 }
+
+fn App.refuse(edit self, notice: Notice) { (@notice, @refusals) = (notice, @refusals + 1) }
 
 // This runs again after every key or timer, so it changes the game only inside a handler.
 pub fn show(edit app: App) {
@@ -83,8 +91,8 @@ pub fn show(edit app: App) {
     })
   }
 
-  if app.refusals > 0 and not app.game.has_ended() {
-    ui.text(fixed_notice, style: palette.warning_text, align: :center)
+  if app.notice is some(notice) and not app.game.has_ended() {
+    ui.text(notice.words, style: palette.warning_text, align: :center)
   } else {
     key_line.show(offers(app))
   }
@@ -161,23 +169,24 @@ fn chosen_game() -> Game? {
 
 fn play(edit app: App) {
   if not app.game.has_ended() {
-    if app.game.attempt is not none and is_typed("+=-_") { app.refusals += 1 }
+    if app.game.attempt is not none and is_typed("+=-_") { app.refuse(:fixed_traffic) }
     drive(edit app.game)
   }
 
   if is_typed("uU") {
-    app.refusals = 0
+    if app.past.is_empty() { app.refuse(:nothing_left) } else { app.notice = none }
     app.past.take_back(edit app.game)
   }
 
   // Each refusal has a timer of its own, so the notice stays for its full time after the last.
-  if app.refusals > 0 and ui.after("notice {app.refusals}", notice_time) { app.refusals = 0 }
+  if app.notice is not none and ui.after("notice {app.refusals}", notice_time) { app.notice = none }
   if is_typed("rR") { app.begin(app.game.restarted()) }
   if is_typed("cC") {
-    (app.is_choosing, app.refusals) = (true, 0)
+    (app.is_choosing, app.notice) = (true, none)
     app.records.refresh()
   } else if app.game.is_running() and ui.every("tick", tick_time) {
     app.past.tick(edit app.game)
+    if app.notice == :nothing_left { app.notice = none }
     if app.game.attempt?.win() is some(win) { app.previous_best = app.records.add(win) }
   }
 }

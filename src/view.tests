@@ -517,6 +517,8 @@ test "if the times can't be written, a win is shown, and said not to be saved" {
   expect player.sees_all(["0:55 1:07.0 silver", "Your best times can't be written.", "q quit"])
 }
 
+const nothing_left = "There's nothing to take back."
+
 // Drives on from a pause for this long, and pauses again.
 fn Player.go_on(edit self, time: Duration) {
   @press("p")
@@ -602,15 +604,17 @@ test "u goes back no more than 30 seconds before the latest time" {
   var player = after_pressing("c1p")
   player.skip(50s)
   player.press("p")
-  for clock in ["0:45.0", "0:40.0", "0:35.0", "0:30.0", "0:25.0", "0:20.0", "0:20.0"] {
+  for clock in ["0:45.0", "0:40.0", "0:35.0", "0:30.0", "0:25.0", "0:20.0"] {
     player.press("u")
-    expect player.sees_line("{clock} PAUSED")
+    expect player.sees_line("{clock} PAUSED") and not player.sees(nothing_left)
   }
 
+  player.press("u")
+  expect player.sees_all(["0:20.0 PAUSED", nothing_left])
   player.go_on(2s)
   expect player.sees("0:22.0")
   player.press("u")
-  expect player.sees_line("0:20.0 PAUSED")
+  expect player.sees_line("0:20.0 PAUSED") and not player.sees(nothing_left)
 }
 
 test "u takes the result away, and time can be up again" {
@@ -650,8 +654,33 @@ test "u doesn't take back r, or a choice from the list" {
   player.wait(6s)
   expect player.sees("JAM")
   player.press("{again}u")
-  expect player.sees("PAUSED") and player.picture() == other.picture()
+  expect player.sees_all(["PAUSED", nothing_left]) and player.picture() == other.picture()
   expect is_same(player.app.game, other.app.game)
+}
+
+test "with nothing to take back, u only pauses, and says so until three seconds after the last" {
+  (start, pause) = each((" s+", "p"), ("c1 s", ""))
+  size = each((80, 24), (40, 12))
+  var player = player_at(size, "{start}u"), paused = player_at(size, "{start}{pause}")
+  player.wait(2s)
+  player.press("u")
+  player.wait(3s - tick_time)
+  expect player.sees_all(["PAUSED", nothing_left])
+  player.wait(tick_time)
+  expect player.picture() == paused.picture() and is_same(player.app.game, paused.app.game)
+}
+
+test "that notice goes once the game goes on, and doesn't follow you into the list or a new game" {
+  var player = after_pressing("u{each("p", "c", "r", "c1")}")
+  player.wait(tick_time)
+  expect not player.sees(nothing_left)
+}
+
+test "u takes back the notice about + and - too" {
+  var player = after_pressing("c1p")
+  player.wait(1s)
+  player.press("+u")
+  expect not player.sees("fixed") and player.sees("u undo")
 }
 
 test "in the list, u does nothing, and the list leaves as much to take back" {

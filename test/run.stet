@@ -36,6 +36,8 @@ fn main() {
   wait_for(terminal, edit screen, "JAM")
   terminal.add("p".bytes)
   wait_for(terminal, edit screen, "PAUSED")
+  terminal.add("uuuuuuu".bytes)
+  wait_for(terminal, edit screen, "nothing to take back")
   terminal.add("c".bytes)
   wait_for(terminal, edit screen, "Challenges")
   terminal.add("5".bytes)
