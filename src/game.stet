@@ -85,6 +85,11 @@ pub fn Game.is_running(self) -> Bool {
   not @is_paused and not @has_ended()
 }
 
+// The two are the same in every way, but that this one is paused.
+pub spec fn Game.is_paused_at(self, moment: Game) -> Bool {
+  identical(self, Game { ..moment, is_paused: true })
+}
+
 pub fn Game.tick(edit self) {
   claim if old @is_paused or (old self).has_ended() { identical(self, old self) }
   claim @is_paused == old @is_paused and (@attempt is none) == (old @attempt is none)
