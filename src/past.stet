@@ -24,6 +24,16 @@ pub spec data Time { ticks: Int }
 // As far back as a game can go, which is 30 seconds before its latest time, or else its start.
 spec fn earliest(latest: Time) -> Int { max(latest.ticks - 600, 0) }
 
+// This is that game's own past. It has a moment for each tick that the player has driven, and none
+// from another challenge, from before the start or from a drive that was taken back.
+pub spec fn Past.leads_to(self, game: Game) -> Bool {
+  start = if game.attempt is none { 0 } else { 1200 }
+  game.judge.seen.size == start + @driven.size and every time, moment in @driven {
+    moment.attempt?.challenge == game.attempt?.challenge
+      and moment.judge.seen == game.judge.seen[..start + time]
+  }
+}
+
 // Each new game needs a new one.
 pub fn Past.new() -> Past {
   claim result.driven.size == 0 and result.latest.ticks == 0
@@ -46,6 +56,8 @@ pub fn Past.tick(edit self, edit game: Game) {
     identical(self, old self)
   }
 
+  claim if (old self).leads_to(old game) { @leads_to(game) }
+
   if not game.is_running() { return }
 
   // After going back there's room again, so the oldest stays until the game passes its latest time.
@@ -60,6 +72,7 @@ pub fn Past.tick(edit self, edit game: Game) {
 pub fn Past.take_back(edit self, edit game: Game) {
   claim @latest == old @latest and @driven.size == max(old @driven.size - 100, earliest(@latest))
   claim identical(@driven, (old @driven)[..@driven.size])
+  claim if (old self).leads_to(old game) { @leads_to(game) }
 
   // All of the game is as it was then, so there's nothing that could make it go on differently.
   claim game.is_paused_at(

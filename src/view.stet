@@ -37,11 +37,15 @@ pub type App {
   // The best time that the latest win was up against.
   previous_best: WinningTime? = none,
 }
+  // Whatever is pressed, u can only bring back a moment on the way to this one.
+  claim @past.leads_to(@game)
 
 pub fn App.new() -> App { App {} }
 
 // Nothing of the last game can be brought back.
 fn App.begin(edit self, take game: Game) {
+  proved require Past.new().leads_to(game)
+
   (@game, @past, @is_choosing, @notice) = (game, Past.new(), false, none)
 }
 
@@ -71,7 +75,8 @@ pub fn show(edit app: App) {
 
   // The list leaves the game just as it was, unless another is chosen.
   claim if old app.is_choosing {
-    identical(app.game, old app.game) or chosen_game() returned some(_)
+    (identical(app.game, old app.game) and identical(app.past, old app.past))
+      or chosen_game() returned some(_)
   }
 
   if is_typed("qQ") { ui.quit() }
