@@ -54,3 +54,58 @@ These look deliberate, and I saw each of them.
 
 I didn't count a named pipe in place of the file, which freezes the game at `c`, since no player
 would have one.
+
+## 2027-01-06, a second review, at 24fd9b5
+I looked where the review above didn't, and found three small bugs. None loses a time or stops the
+game. The code hasn't changed since that review, so its two bugs are still open.
+
+### What I tried
+- The top line's coaching in all five challenges, with players who act up to five seconds late,
+  start late, or brake once on the way. It won all of 60,000 games that began with up to half a
+  minute of random driving. No steady pace wins any challenge.
+- A tap of the brakes with 22 to 36 cars at each pace from 26 to 80, with 1 to 21 cars at pace 50,
+  and while speeding up after a cleared jam.
+- The road, the list and the result on screens from 36 by 10 up, and six settings of the terminal's
+  colors and language. The game also ran at 0 by 0, 1 by 1 and 1000 by 300.
+- Other forms of the arrow keys, function keys, pasted text, Ctrl-Z and `fg`, Ctrl-C, closing the
+  terminal, and having none.
+- The clock against real time, which it matched over 40 seconds at 240 by 65 with a key held. Memory
+  stayed at 4 MB for nearly five minutes.
+- Twelve odd files of times, such as one with its key twice or with two documents. A win while the
+  save was locked, and one after a save was left half done. All did as README.md and NOTES.md say.
+
+### Bugs
+I saw each of these in the built program.
+
+**1. On a 16-color terminal, the fastest cars have your car's color.**
+- Input: run `TERM=xterm tmp/main` at 80 by 24, with `COLORTERM` unset. Tap Space, and pause 20
+  seconds later. `TERM=screen` and `TERM=linux` do the same.
+- Right: one blue car, and the fast ones green. README.md says "Your car is the blue one", and that
+  the others run from red to green.
+- Seen: four bright cyan cars, which are yours and the three that are doing 60 km/h or more. The
+  legend's last swatch is that cyan too. Only the YOU tag tells which is yours. With
+  `TERM=xterm-256color`, the same scene is right.
+
+**2. A slow player who does just what the top line says loses challenges 3, 4 and 5.**
+- Input: press `c`, `5` and `p`. At 0:05, 0:10, 0:15 and so on, read the top line, and press once
+  the arrow that it names, if any.
+- Right: a win. That's rule 10 in NOTES.md, and README.md says that it's so "at every speed of
+  reaction from one tick to five seconds".
+- Seen: TIME IS UP, with 0.1 of the 10 seconds held. Challenges 3 and 4 end the same way, and so
+  does challenge 5 with presses at 0:02, 0:07 and so on. With one more press, at 0:00.0, the same
+  player wins it in 2:46.8. In simulated games, it took 4.7 seconds or more between presses to lose.
+
+**3. At a high speed, a tap of the brakes starts no jam.**
+- Input: in free play, tap Space, set pace 30 five seconds later, and wait for JAM CLEARED. Raise
+  the pace to 70 at once, and tap Space seven seconds later, at 70 km/h with a gap of 68 m.
+- Right: a jam within seconds. Rule 4 in NOTES.md says so for 22 cars or more, and names no speed.
+  The owner may prefer to narrow the rule, since a long gap that soaks up a tap is fair driving.
+- Seen: UNEVEN, then FLOWING 51 seconds after the tap, and no jam in 100 seconds. Pace 80 gives no
+  jam either. At pace 50, the same steps give one in two seconds.
+
+### For the owner to decide
+- **The top line goes on coaching when its way can no longer win.** Leave challenge 5 alone for a
+  minute, and then do just what it says. At 2:59.9 it reads "Hold pace 32 for ten seconds. That's
+  the goal.", and then time is up. In simulated games, one tap of the brakes from 1:26 on also lost
+  it. README.md says that the top line "coaches you to a win", and only its list of tests mentions
+  the first half minute.
