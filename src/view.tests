@@ -517,6 +517,68 @@ test "if the times can't be written, a win is shown, and said not to be saved" {
   expect player.sees_all(["0:55 1:07.0 silver", "Your best times can't be written.", "q quit"])
 }
 
+const times_file: Path = "/state/ringroad/best-times.json"
+const cant_read = "Your best times can't be read."
+const cant_write = "Your best times can't be written."
+
+fn put_in_file(contents: Str) {
+  io.make_private_folders("/state/ringroad")
+  io.save(times_file, contents)
+}
+
+fn file_contents() -> Text? {
+  io.read_text(times_file) catch io.Error { reason: :missing, .. } { none }
+}
+
+fn move_file_away() { io.rename(times_file, "/state/ringroad/moved.json") }
+
+// Wins challenge 1 in 1:07.0.
+fn after_winning() -> Player {
+  var player = after_pressing("")
+  player.drive("c1", silver_drive)
+  player
+}
+
+fn Player.sees_warning(edit self) -> Bool { @sees("wasn't saved") or @sees("Your best times") }
+
+test "once a bad file is moved away, opening the list saves the win" {
+  put_in_file("junk")
+  var player = after_winning()
+  move_file_away()
+  player.press("c")
+  expect player.sees_line("0:55 1:07.0 silver") and not player.sees_warning()
+  expect file_contents() == "\{\"tenths\":[670,null,null,null,null]}\n"
+}
+
+test "once a bad file is moved away, q saves the win, from wherever it's pressed" {
+  put_in_file("junk")
+  var player = after_winning()
+  player.press(each("", "c", "u", "c0"))
+  move_file_away()
+  player.press(each("q", "Q"))
+  expect player.session.has_quit() and after_pressing("c").sees_line("0:55 1:07.0 silver")
+}
+
+test "a bad file that's left there stays as it is, and q still quits" {
+  put_in_file("junk")
+  var player = after_winning()
+  player.press("c")
+  expect player.sees(cant_read) and not player.sees(cant_write)
+  player.press("q")
+  expect player.session.has_quit() and file_contents() == "junk"
+}
+
+test "moving a good file away brings no warning, and no new file" {
+  var player = after_winning()
+  move_file_away()
+  player.press("c")
+  expect player.sees_line("0:55 1:07.0 silver") and not player.sees_warning()
+  player.press("c")
+  expect player.sees_all(["Previous best: none", "A new best!"]) and not player.sees_warning()
+  player.press("q")
+  expect player.session.has_quit() and file_contents() is none
+}
+
 const nothing_left = "There's nothing to take back."
 
 // Drives on from a pause for this long, and pauses again.
