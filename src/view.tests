@@ -2,7 +2,9 @@
 import io
 import system { FakeDisk, FakeEnv, FakeLog }
 import extra/tui { Frame }
+import ./challenge { seconds_text, tenths_text }
 import ./units { to_kmh }
+import ./wins
 
 with Env = FakeEnv { vars: Map.of_pairs([("XDG_STATE_HOME", "/state")]) },
   Fs, Disk, FileInfo, FileControl = FakeDisk.new(),
@@ -577,6 +579,147 @@ test "moving a good file away brings no warning, and no new file" {
   expect player.sees_all(["Previous best: none", "A new best!"]) and not player.sees_warning()
   player.press("q")
   expect player.session.has_quit() and file_contents() is none
+}
+
+// Whatever can happen around the file of times. Only the first three are done in the game.
+type Happening =
+  | win(Drive)
+  | open_list
+  | quit_and_reopen
+  | spoil_file
+  | move_file
+  | replace_file(Drive)
+  | fill_disk
+  | free_disk
+
+type Happenings = List<Happening> where it.size <= 16
+
+table Drive | challenge: Challenge | tenths: Int {
+  gold      | :one                 | 420
+  silver    | :one                 | 670
+  bronze    | :one                 | 869
+  second    | :two                 | 513
+}
+
+table paces_of(drive: Drive) -> List<(Int, Int)> {
+  :gold   => gold_drive
+  :silver => silver_drive
+  :bronze => bronze_drive
+  :second => [(16, 0), (44, 20)]
+}
+
+// Only the last tick goes through the view.
+fn Player.win_at_once(edit self, drive: Drive) {
+  @app.begin(wins.one_tick_short(drive.challenge, paces_of(drive)))
+  @press("")
+  @wait(tick_time)
+}
+
+// The rules for saving, written plainly. Times are kept as the drives that set them.
+type Saving {
+  // This is none while the file holds junk.
+  file: List<Drive>? = some([]),
+  is_disk_full: Bool = false,
+  known: List<Drive> = [],
+  // The wins that were a best, and have never been found in the file.
+  unsaved: List<Drive> = [],
+}
+
+fn best_of(drives: [Drive], challenge: Challenge) -> Int? {
+  drives.filter(drive => drive.challenge == challenge).map(drive => drive.tenths).min()
+}
+
+fn has_as_fast(drives: [Drive], drive: Drive) -> Bool {
+  best_of(drives, drive.challenge) is some(best) and best <= drive.tenths
+}
+
+// What the file holds for these times. With none, there's no file.
+fn text_of(file: List<Drive>?) -> Text? {
+  some(drives) = file else return "junk"
+  if drives.is_empty() { return none }
+  times = Challenge.all.map(challenge => best_of(drives, challenge).map(it => "{it}") else "null")
+  "\{\"tenths\":[{times.join(",")}]}\n"
+}
+
+fn Saving.read(edit self) {
+  some(saved) = copy @file else return
+  @known.extend(saved)
+  @unsaved.retain(drive => not has_as_fast(saved, drive))
+}
+
+fn Saving.write(edit self) {
+  if @file is not none and not @is_disk_full { @file = @known }
+  @read()
+}
+
+fn Saving.win(edit self, drive: Drive) {
+  @known.push(drive)
+  if best_of(@known, drive.challenge) == drive.tenths { @unsaved.push(drive) }
+  @read()
+  @write()
+}
+
+fn Saving.try_again(edit self) {
+  @read()
+  if not @unsaved.is_empty() { @write() }
+}
+
+// Somebody else changes the file, even on a full disk.
+fn Saving.set_file(edit self, take file: List<Drive>?) {
+  room = replace(edit Fs.free_bytes, 1_000_000)
+  if text_of(file) is some(text) { put_in_file(text) } else { io.remove(times_file) }
+  Fs.free_bytes = room
+  @file = file
+}
+
+fn Saving.set_disk_full(edit self, is_full: Bool) {
+  Fs.free_bytes = if is_full { 0 } else { 1_000_000 }
+  @is_disk_full = is_full
+}
+
+fn Saving.expect_list(self, edit player: Player) {
+  for challenge in [Challenge.one, Challenge.two] {
+    gold = seconds_text(challenge.gold_seconds)
+    best = best_of(@known, challenge).map(tenths => tenths_text(tenths)) else "-"
+    expect player.sees_line("{gold} {best}")
+  }
+
+  expect player.sees(cant_read) == (@file is none)
+  expect player.sees(cant_write) == (@file is not none and not @unsaved.is_empty())
+}
+
+test "whatever happens to the file, a best is saved once it can be, and nothing else is written" (
+  happenings: Happenings,
+) {
+  var player = after_pressing("p"), model = Saving {}
+  for happening in happenings + [Happening.open_list] {
+    match happening {
+      :win(drive) => {
+        player.win_at_once(drive)
+        model.win(drive)
+      }
+      :open_list => {
+        player.press("c")
+        model.try_again()
+        model.expect_list(edit player)
+        player.press("c")
+      }
+      :quit_and_reopen => {
+        player.press("q")
+        expect player.session.has_quit()
+        model.try_again()
+        player = after_pressing("p")
+        model = Saving { ..model, known: [], unsaved: [] }
+      }
+      :spoil_file => model.set_file(none)
+      :move_file => model.set_file(some([]))
+      :replace_file(drive) => model.set_file(some([drive]))
+      :fill_disk => model.set_disk_full(true)
+      :free_disk => model.set_disk_full(false)
+    }
+
+    expect file_contents() == text_of(model.file)
+  }
 }
 
 const nothing_left = "There's nothing to take back."

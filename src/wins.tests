@@ -4,11 +4,11 @@ import ./challenge { Challenge }
 import ./game { Game }
 import ./records { Records }
 
-// Only driving makes a win. This sets each pace at its second on the clock.
-fn drive(challenge: Challenge, paces: [(Int, Int)]) -> Win {
+// Sets each pace at its second on the clock, and stops just before the win.
+pub fn one_tick_short(challenge: Challenge, paces: [(Int, Int)]) -> Game {
   var game = Game.start(challenge)
   game.is_paused = false
-  while game.attempt is some(attempt) and not attempt.has_ended() {
+  while game.attempt is some(attempt) and not attempt.has_ended() and attempt.held_ticks < 199 {
     for (kmh, seconds) in paces {
       if attempt.ticks != seconds * 20 { continue }
       while game.pedals.pace_kmh > kmh { game.pedals.slow_down() }
@@ -18,6 +18,13 @@ fn drive(challenge: Challenge, paces: [(Int, Int)]) -> Win {
     game.tick()
   }
 
+  game
+}
+
+// Only driving makes a win.
+fn drive(challenge: Challenge, paces: [(Int, Int)]) -> Win {
+  var game = one_tick_short(challenge, paces)
+  game.tick()
   game.attempt?.win() else panic("it didn't win")
 }
 
