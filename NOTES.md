@@ -79,8 +79,13 @@
   saved.
 - The best times are read again whenever the list opens, and at each win, so other games' wins
   count.
-- A win that couldn't be saved still counts until you quit, and is saved with the next win that can
-  be.
+- A best that couldn't be saved still counts in this game. It's tried again, just as at a win, when
+  the list opens, at `q` and at the next win. If that fails at `q`, the game quits without a word.
+  Ctrl-C and signals don't try.
+- A best stops being unsaved once the game finds it, or a faster time, in the file. With no unsaved
+  best, the list and `q` write nothing, even if the file has gone. Any save writes all the bests
+  that the game knows.
+- The list says that times can't be written only while a best is unsaved because writing it failed.
 - A file of times that has anything unexpected in it, such as a time under 0:10.0 or over 3:00.0, is
   one that can't be read. A believable time that was put there by hand can't be told from a real
   one.

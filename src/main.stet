@@ -9,8 +9,8 @@ import extra/term_ui as ui
 import ./records { Records }
 import ./view { App }
 
-// Only a win writes anything.
-claim never uses files except [files.read, Records.add]
+// Only saving a win, or trying that again, writes anything.
+claim never uses files except [files.read, Records.add, Records.refresh]
 
 // Drive one car on a crowded loop, start a phantom jam, and try to smooth it away.
 data Options is cli.Cli {}

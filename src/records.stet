@@ -20,66 +20,93 @@ pub table Trouble | words: Str {
 pub type Records {
   // The best of all that this game has read or won, whether or not it's in the file.
   pub readonly best: BestTimes = BestTimes.new(),
+  // The challenges whose best was won in this game, and hasn't reached the file yet. A best that
+  // was saved doesn't come back here, even if its file goes.
+  unsaved: List<Challenge> = [],
   // What went wrong the last time that the file was used.
   pub readonly trouble: Trouble? = none,
 }
   claim every method { keeps(@best, old @best) }
+  claim if @trouble == :unsaved { not @unsaved.is_empty() }
 
 pub fn Records.new() -> Records { Records {} }
 
-// Takes in what other games have saved.
+// Takes in what other games have saved, and tries again to save any best that isn't.
 pub fn Records.refresh(edit self) {
-  saved = read_file() catch _ {
-    @trouble = :unreadable
-    return
-  }
+  claim if (old @unsaved).is_empty() { save never called }
+  claim never uses files except [files.read, save]
 
-  @best.merge(saved)
-  @trouble = if @best == saved { none } else { Trouble.unsaved }
+  _ = @read()
+  if not @unsaved.is_empty() { _ = @write() }
+}
+
+// Call this before quitting. With nothing to save, it doesn't touch the file.
+pub fn Records.finish(edit self) {
+  if not @unsaved.is_empty() { @refresh() }
 }
 
 // Saves a win, and returns the best time that there was before it.
 pub fn Records.add(edit self, win: Win) -> WinningTime? {
   claim @best.of(win.challenge) is some(time) and time <= win.time
 
-  // The file may be one that can be read and not written.
-  @refresh()
-  found: BestTimes? = save(@best, win) catch _ { none }
-  if found is some(times) { @best.merge(times) }
-  @trouble = if found is none { @trouble else Trouble.unsaved } else { none }
-
-  previous = @best.of(win.challenge)
+  var earlier = copy @best
   @best.add(win)
-  previous
+  if @best.of(win.challenge) == win.time { @unsaved.push_unique(win.challenge) }
+
+  // The file may be one that can be read and not written.
+  earlier.merge(@read())
+  earlier.merge(@write())
+  earlier.of(win.challenge)
+}
+
+// Returns the times that it found.
+fn Records.read(edit self) -> BestTimes {
+  found = read_file() catch _ {
+    @trouble = :unreadable
+    return BestTimes.new()
+  }
+
+  @best.merge(found)
+  @unsaved.retain(challenge => found.of(challenge) != @best.of(challenge))
+  @trouble = none
+  found
+}
+
+// Returns the times that it found, which another game may have saved since they were read.
+fn Records.write(edit self) -> BestTimes {
+  found = save(@best) catch _ {
+    if @trouble is none and not @unsaved.is_empty() { @trouble = :unsaved }
+    return BestTimes.new()
+  }
+
+  @best.merge(found)
+  (@unsaved, @trouble) = ([], none)
+  found
 }
 
 // Returns what the file held. Other games wait their turn, so none of their times is written over.
-fn save(known: BestTimes, win: Win) -> BestTimes {
+fn save(known: BestTimes) -> BestTimes {
   if not io.exists(folder()) { io.make_private_folders(folder()) }
   var found = BestTimes.new()
   io.update(file(), max_bytes, patience, contents => {
     found = decode(contents)
-    concat([json.encode(updated(found, known, win)), "\n"])
+    concat([json.encode(updated(found, known)), "\n"])
   })
 
   found
 }
 
-// What the file should hold after a win.
-fn updated(saved: BestTimes, known: BestTimes, win: Win) -> BestTimes {
+// What the file should hold after a save.
+fn updated(saved: BestTimes, known: BestTimes) -> BestTimes {
   claim keeps(result, saved) and keeps(result, known)
-  claim result.of(win.challenge) is some(time) and time <= win.time
 
   // No time is made up.
   claim every challenge in Challenge.all {
-    result.of(challenge) == saved.of(challenge)
-      or result.of(challenge) == known.of(challenge)
-      or (challenge == win.challenge and result.of(challenge) == win.time)
+    result.of(challenge) == saved.of(challenge) or result.of(challenge) == known.of(challenge)
   }
 
   var times = saved
   times.merge(known)
-  times.add(win)
   times
 }
 

@@ -100,6 +100,32 @@ test "a win that can't be written is compared with the file, and saved with the 
   expect listed(opened()) == [420, 513, 0, 0, 0]
 }
 
+test "trying again keeps the times that other games are saving at the same moment" {
+  put("junk")
+  var records = opened()
+  _ = records.add(slow)
+  io.remove(path)
+  _ = tasks.map_index(3, index => {
+    var game = if index == 0 { copy records } else { Records.new() }
+    if index == 0 { game.finish() } else { _ = game.add(second) }
+    expect game.trouble is none
+  })
+
+  expect listed(opened()) == [670, 513, 0, 0, 0]
+}
+
+test "with no unsaved best, opening the list and quitting don't try to write" {
+  var records = opened()
+  _ = records.add(fast)
+  put("junk")
+  _ = records.add(slow)
+  if each(false, true) { io.remove(path) } else { put(`{"tenths":[900,null,null,null,null]}`) }
+  changes = Fs.changes_tried
+  records.refresh()
+  records.finish()
+  expect Fs.changes_tried == changes and records.trouble is none
+}
+
 test "with no home, nothing is written anywhere" {
   Env.vars.clear()
   var records = opened()

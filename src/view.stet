@@ -79,7 +79,11 @@ pub fn show(edit app: App) {
       or chosen_game() returned some(_)
   }
 
-  if is_typed("qQ") { ui.quit() }
+  if is_typed("qQ") {
+    app.records.finish()
+    ui.quit()
+  }
+
   if app.is_choosing { choose(edit app) } else { play(edit app) }
 
   if app.is_choosing {
