@@ -581,6 +581,41 @@ test "moving a good file away brings no warning, and no new file" {
   expect player.session.has_quit() and file_contents() is none
 }
 
+test "a result that was saved late loses its warnings, and still has no previous best to beat" {
+  put_in_file("junk")
+  var player = after_winning()
+  move_file_away()
+  player.press("cc")
+  expect player.sees("Previous best: unknown") and not player.sees("new best")
+  expect not player.sees_warning()
+}
+
+test "a win isn't called a new best once a mended file turns out to have a faster one" {
+  mended = `{"tenths":[420,513,null,null,null]}`
+  put_in_file(`{"tenths":[420,5`)
+  var player = after_winning()
+  put_in_file(mended)
+  player.press("c")
+  expect player.sees_all(["0:55 0:42.0 gold", "1:00 0:51.3 gold"]) and not player.sees_warning()
+  player.press("c")
+  expect player.sees("Previous best: unknown") and not player.sees("new best")
+  expect not player.sees_warning()
+  player.press("q")
+  expect file_contents() == mended
+}
+
+test "a saved win's result stays as it was, though the file is spoiled afterward" {
+  var player = after_winning()
+  spoiled = "{io.read_text(times_file)}x"
+  put_in_file(spoiled)
+  player.press("c")
+  expect player.sees(cant_read)
+  player.press("c")
+  expect player.sees_all(["Previous best: none", "A new best!"]) and not player.sees_warning()
+  player.press("q")
+  expect file_contents() == spoiled
+}
+
 // Whatever can happen around the file of times. Only the first three are done in the game.
 type Happening =
   | win(Drive)
