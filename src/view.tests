@@ -1,5 +1,6 @@
 // A Session runs the view with no terminal.
 import io
+import random
 import system { FakeDisk, FakeEnv, FakeLog }
 import extra/tui { Frame }
 import ./challenge { seconds_text, tenths_text }
@@ -644,8 +645,8 @@ table paces_of(drive: Drive) -> List<(Int, Int)> {
 }
 
 // Only the last tick goes through the view.
-fn Player.win_at_once(edit self, drive: Drive) {
-  @app.begin(wins.one_tick_short(drive.challenge, paces_of(drive)))
+fn Player.win_from(edit self, one_tick_short: Game) {
+  @app.begin(one_tick_short)
   @press("")
   @wait(tick_time)
 }
@@ -658,6 +659,10 @@ type Saving {
   known: List<Drive> = [],
   // The wins that were a best, and have never been found in the file.
   unsaved: List<Drive> = [],
+  // The win whose result is up, and what that says.
+  shown: Drive? = none,
+  comparison: List<Text> = [],
+  warnings: List<Text> = [],
 }
 
 fn best_of(drives: [Drive], challenge: Challenge) -> Int? {
@@ -678,8 +683,9 @@ fn text_of(file: List<Drive>?) -> Text? {
 
 fn Saving.read(edit self) {
   some(saved) = copy @file else return
-  @known.extend(saved)
+  for drive in saved { @known.push_unique(drive) }
   @unsaved.retain(drive => not has_as_fast(saved, drive))
+  if @shown is some(drive) and has_as_fast(saved, drive) { @warnings.clear() }
 }
 
 fn Saving.write(edit self) {
@@ -688,10 +694,28 @@ fn Saving.write(edit self) {
 }
 
 fn Saving.win(edit self, drive: Drive) {
+  @read()
+  @comparison = match best_of(@known, drive.challenge) {
+    none if @file is none => ["Previous best: unknown"]
+    none => ["Previous best: none", "A new best!"]
+    some(best) => ["Previous best: {tenths_text(best)}", verdict_for((drive.tenths - best).sign())]
+  }
+
   @known.push(drive)
   if best_of(@known, drive.challenge) == drive.tenths { @unsaved.push(drive) }
-  @read()
+  (@shown, @warnings) = (drive, ["This win wasn't saved."])
   @write()
+  if not @warnings.is_empty() { @warnings.extend(@troubles()) }
+}
+
+table verdict_for(sign: Int) -> Text {
+  -1   => "A new best!"
+  0    => "A tie doesn't beat it."
+  else => "You didn't beat it."
+}
+
+fn Saving.troubles(self) -> List<Text> {
+  if @file is none { [cant_read] } else if @unsaved.is_empty() { [] } else { [cant_write] }
 }
 
 fn Saving.try_again(edit self) {
@@ -719,18 +743,26 @@ fn Saving.expect_list(self, edit player: Player) {
     expect player.sees_line("{gold} {best}")
   }
 
-  expect player.sees(cant_read) == (@file is none)
-  expect player.sees(cant_write) == (@file is not none and not @unsaved.is_empty())
+  expect player.remarks() == @troubles()
 }
 
-test "whatever happens to the file, a best is saved once it can be, and nothing else is written" (
-  happenings: Happenings,
-) {
-  var player = after_pressing("p"), model = Saving {}
+// All that the screen says about best times, in order.
+fn Player.remarks(edit self) -> List<Text> {
+  @frame()
+    .text()
+    .split_text("│")
+    .list()
+    .flat_map(part => part.lines().map(line => Text(line.trim())))
+    .filter(part => ["best", "beat", "saved"].any(word => part.contains(word)))
+}
+
+fn expect_as_model(happenings: [Happening]) {
+  games = Drive.all.map(drive => wins.one_tick_short(drive.challenge, paces_of(drive)))
+  var player = player_at((40, 12), "p"), model = Saving {}
   for happening in happenings + [Happening.open_list] {
     match happening {
       :win(drive) => {
-        player.win_at_once(drive)
+        player.win_from(games[Int(drive)])
         model.win(drive)
       }
       :open_list => {
@@ -743,8 +775,8 @@ test "whatever happens to the file, a best is saved once it can be, and nothing 
         player.press("q")
         expect player.session.has_quit()
         model.try_again()
-        player = after_pressing("p")
-        model = Saving { ..model, known: [], unsaved: [] }
+        player = player_at((40, 12), "p")
+        model = Saving { file: model.file, is_disk_full: model.is_disk_full }
       }
       :spoil_file => model.set_file(none)
       :move_file => model.set_file(some([]))
@@ -754,7 +786,32 @@ test "whatever happens to the file, a best is saved once it can be, and nothing 
     }
 
     expect file_contents() == text_of(model.file)
+    expect player.remarks() == model.comparison + model.warnings
   }
+}
+
+test "whatever happens to the file, a best is saved once it can be, and the screen tells the truth" (
+  happenings: Happenings,
+) {
+  expect_as_model(happenings)
+}
+
+// Drawn runs shrink to a small example, but they're few and short.
+test "that holds through a thousand happenings too" {
+  var choices: List<Happening> = [
+    :quit_and_reopen,
+    :spoil_file,
+    :move_file,
+    :fill_disk,
+    :free_disk,
+    :free_disk,
+  ]
+  for drive in Drive.all {
+    choices.extend([:win(drive), :open_list, :replace_file(drive)])
+  }
+
+  var rng = random.new(1)
+  expect_as_model(List.filled_by(1000, _ => choices[rng.below(choices.size)]))
 }
 
 const nothing_left = "There's nothing to take back."
