@@ -26,6 +26,7 @@
 11. After going back with `u`, the traffic does exactly what it would have done from that moment,
     given the same keys.
 12. A game in which I never press `u` plays just as it would without that key, and as smoothly.
+13. What the screen says about a win, and whether it was saved, is true.
 
 ## Other rules that a player would notice
 - The loop is 396 m long, and starts with 22 cars at 50 km/h. Nothing is random.
@@ -74,7 +75,9 @@
 - `u` takes away a win's result, but not its best time. Winning again is a new win, which is
   compared with that one.
 - If the saved times can't be read and this game knows no earlier one, a win's previous best is
-  "unknown", and it isn't called a new best.
+  "unknown", and it isn't called a new best. If it knows one, the win is compared with that.
+- A result keeps what it first said, whatever happens to the file. Only its warnings go, once the
+  game finds that time, or a faster one, saved. If the file has one at the win, there are none.
 - A win waits up to two seconds for another game to finish saving, and then says that it wasn't
   saved.
 - The best times are read again whenever the list opens, and at each win, so other games' wins

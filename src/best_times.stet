@@ -16,6 +16,11 @@ pub fn BestTimes.new() -> BestTimes {
 
 pub fn BestTimes.of(self, challenge: Challenge) -> WinningTime? { @tenths[Int(challenge)] }
 
+// Whether these have the win's time, or a faster one.
+pub fn BestTimes.covers(self, win: Win) -> Bool {
+  @of(win.challenge) is some(time) and time <= win.time
+}
+
 // No time is lost, or replaced by a slower one.
 pub spec fn keeps(times: BestTimes, earlier: BestTimes) -> Bool {
   every challenge in Challenge.all {

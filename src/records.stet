@@ -17,6 +17,16 @@ pub table Trouble | words: Str {
   unsaved         | "Your best times can't be written."
 }
 
+// What a win's result says.
+pub data Report {
+  win: Win,
+  // The best time that it was up against, and what was wrong with the file then.
+  previous: WinningTime?,
+  trouble: Trouble?,
+  // Whether this time, or a faster one, has been in the file at the win or since.
+  is_saved: Bool,
+}
+
 pub type Records {
   // The best of all that this game has read or won, whether or not it's in the file.
   pub readonly best: BestTimes = BestTimes.new(),
@@ -25,9 +35,17 @@ pub type Records {
   unsaved: List<Challenge> = [],
   // What went wrong the last time that the file was used.
   pub readonly trouble: Trouble? = none,
+  // This is about the latest win.
+  pub readonly report: Report? = none,
 }
   claim every method { keeps(@best, old @best) }
   claim if @trouble == :unsaved { not @unsaved.is_empty() }
+
+  // Until the next win, a report can change in only one way, which is to say that it's saved.
+  claim every method except [add] {
+    @report == old @report
+      or (old @report is some(first) and @report == Report { ..first, is_saved: true })
+  }
 
 pub fn Records.new() -> Records { Records {} }
 
@@ -36,8 +54,11 @@ pub fn Records.refresh(edit self) {
   claim if (old @unsaved).is_empty() { save never called }
   claim never uses files except [files.read, save]
 
-  _ = @read()
-  if not @unsaved.is_empty() { _ = @write() }
+  found = @read()
+  is_written = not @unsaved.is_empty() and @write() is not none
+  if edit @report is some(report) and (is_written or found.covers(report.win)) {
+    report.is_saved = true
+  }
 }
 
 // Call this before quitting. With nothing to save, it doesn't touch the file.
@@ -45,18 +66,23 @@ pub fn Records.finish(edit self) {
   if not @unsaved.is_empty() { @refresh() }
 }
 
-// Saves a win, and returns the best time that there was before it.
-pub fn Records.add(edit self, win: Win) -> WinningTime? {
+// Saves a win, and reports on it.
+pub fn Records.add(edit self, win: Win) {
   claim @best.of(win.challenge) is some(time) and time <= win.time
+  claim @report is some(report) and report.win == win
 
   var earlier = copy @best
   @best.add(win)
   if @best.of(win.challenge) == win.time { @unsaved.push_unique(win.challenge) }
 
   // The file may be one that can be read and not written.
-  earlier.merge(@read())
-  earlier.merge(@write())
-  earlier.of(win.challenge)
+  found = @read()
+  replaced = @write()
+  earlier.merge(found)
+  if replaced is some(times) { earlier.merge(times) }
+
+  is_saved = replaced is not none or found.covers(win)
+  @report = Report { win, previous: earlier.of(win.challenge), trouble: @trouble, is_saved }
 }
 
 // Returns the times that it found.
@@ -72,11 +98,12 @@ fn Records.read(edit self) -> BestTimes {
   found
 }
 
-// Returns the times that it found, which another game may have saved since they were read.
-fn Records.write(edit self) -> BestTimes {
+// Returns the times that it replaced, which may be newer than those last read, or none if it
+// failed.
+fn Records.write(edit self) -> BestTimes? {
   found = save(@best) catch _ {
     if @trouble is none and not @unsaved.is_empty() { @trouble = :unsaved }
-    return BestTimes.new()
+    return none
   }
 
   @best.merge(found)

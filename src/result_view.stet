@@ -1,26 +1,31 @@
 // The card that covers the road when a challenge has ended.
 import extra/term_ui as ui
 import extra/tui { Run, Style }
-import ./attempt { Attempt, Win }
+import ./attempt { Attempt }
 import ./challenge { WinningTime, seconds_text, tenths_text }
 import ./palette
-import ./records { Trouble }
+import ./records { Report, Trouble }
 
-pub fn show(attempt: Attempt, previous: WinningTime?, trouble: Trouble?, is_roomy: Bool) {
+pub fn show(attempt: Attempt, report: Report?, is_roomy: Bool) {
   (width, padding) = if is_roomy { (44, (2, 1)) } else { (40, (1, 0)) }
   title = "Challenge {attempt.challenge.number()}"
   ui.overlay(:center, width: :fixed(width), () => {
     ui.panel(title, gap: padding.1, padding: padding, () => {
-      if attempt.win() is some(win) { won(win, previous, trouble) } else { out_of_time(attempt) }
+      if attempt.win() is none {
+        out_of_time(attempt)
+      } else {
+        won(report else panic("every win is reported"))
+      }
     })
   })
 }
 
-fn won(win: Win, previous: WinningTime?, trouble: Trouble?) {
+fn won(report: Report) {
+  win = report.win
   medal = win.challenge.medal(win.time)
   banner("{medal.title} in {tenths_text(win.time)}", palette.of_medal(medal))
   ui.column(() => {
-    compare(win.time, previous, trouble)
+    compare(win.time, report.previous, report.trouble)
     if win.challenge.next_medal(medal) is some((next, seconds)) {
       line("{next.title} takes {seconds_text(seconds)}.")
     } else {
@@ -28,10 +33,10 @@ fn won(win: Win, previous: WinningTime?, trouble: Trouble?) {
     }
   })
 
-  if trouble is some(kind) {
+  if not report.is_saved {
     ui.column(() => {
       line("This win wasn't saved.", palette.warning_text)
-      line(kind.words, palette.warning_text)
+      if report.trouble is some(trouble) { line(trouble.words, palette.warning_text) }
     })
   }
 }

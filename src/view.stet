@@ -2,7 +2,7 @@
 import extra/term_ui as ui
 import extra/tui { Color, Run, Style }
 import ./attempt { Attempt }
-import ./challenge { Challenge, WinningTime }
+import ./challenge { Challenge }
 import ./coach { Mood }
 import ./dashboard
 import ./game { Game }
@@ -34,8 +34,6 @@ pub type App {
   // How many keys have been refused.
   refusals: Size = 0,
   records: Records = Records.new(),
-  // The best time that the latest win was up against.
-  previous_best: WinningTime? = none,
 }
   // Whatever is pressed, u can only bring back a moment on the way to this one.
   claim @past.leads_to(@game)
@@ -95,7 +93,7 @@ pub fn show(edit app: App) {
       road_and_trace(app.game, columns, rows)
       if app.game.attempt is some(attempt) and attempt.has_ended() {
         is_roomy = columns >= 50 and rows >= 14
-        result_view.show(attempt, app.previous_best, app.records.trouble, is_roomy)
+        result_view.show(attempt, app.records.report, is_roomy)
       }
     })
   }
@@ -196,7 +194,7 @@ fn play(edit app: App) {
   } else if app.game.is_running() and ui.every("tick", tick_time) {
     app.past.tick(edit app.game)
     if app.notice == :nothing_left { app.notice = none }
-    if app.game.attempt?.win() is some(win) { app.previous_best = app.records.add(win) }
+    if app.game.attempt?.win() is some(win) { app.records.add(win) }
   }
 }
 
