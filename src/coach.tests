@@ -287,3 +287,30 @@ test "clearing the jam doesn't end a challenge, and the top line says to go fast
   run(edit game, 60)
   expect headline(game) == "JAM CLEARED 1:46.5" and advice(game).contains("go faster")
 }
+
+const too_late = "Too late to win. Press u or r."
+
+// Presses the arrow that's named, if any, at `first_tick` and then at a steady beat. Returns the
+// clock when the top line first says that it's too late.
+fn follow(edit game: Game, first_tick: Int, beat_ticks: Int) -> Int? {
+  var warned_at: Int? = none
+  while game.attempt is some(attempt) and not attempt.has_ended() {
+    (tick, tenths) = (attempt.ticks, attempt.tenths())
+    if warned_at is none and advice(game) == too_late { warned_at = tenths }
+    if tick >= first_tick and (tick - first_tick) % beat_ticks == 0 {
+      Reader { look_ticks: 1 }.obey(edit game)
+    }
+
+    game.tick()
+  }
+
+  warned_at
+}
+
+test "in challenge 5, a press every four seconds wins, and one every five is told that it's late" {
+  (ticks, warned_at, ending) =
+    each((80, none, "YOU WIN 2:41.3"), (100, some(1701), "TIME IS UP 3:00.0"))
+
+  var game = running(:five)
+  expect follow(edit game, ticks, ticks) == warned_at and headline(game) == ending
+}

@@ -473,6 +473,38 @@ test "time is up at three minutes, whether or not the jam was cleared, and nothi
   expect not io.exists("/state")
 }
 
+const too_late = "Too late to win. Press u or r."
+
+fn Player.top_line(edit self) -> Text { @frame().text().lines()[0].words().list().join(" ") }
+
+test "with under ten seconds left and none held, the top line says it's too late, paused or not" {
+  var player = after_pressing("c1p")
+  player.skip(170s)
+  expect player.top_line().contains("2:50.0") and player.top_line().contains("pace")
+  player.wait(tick_time)
+  expect player.top_line() == "JAM 2:50.1 {too_late}"
+  player.press("p")
+  expect player.top_line() == "JAM 2:50.1 PAUSED. {too_late}"
+  player.press("p")
+  player.wait(3s - tick_time)
+  expect player.top_line() == "JAM 2:53.0 {too_late}"
+  player.press("u")
+  expect player.top_line() == "JAM 2:48.0 PAUSED. Press p to go on. Lower pace to 20 with ↓."
+}
+
+test "a win in the last ten seconds is never called too late" {
+  var player = after_pressing("c1")
+  player.set_pace(26)
+  player.skip(132s)
+  player.set_pace(48)
+  while not player.app.game.has_ended() {
+    expect not player.sees("Too late")
+    player.wait(tick_time)
+  }
+
+  expect player.sees("Bronze in 2:58.9") and not player.sees("Too late")
+}
+
 test "the result stays until u, r, c or q" {
   var player = after_pressing("")
   player.drive("c1", gold_drive)
