@@ -1,4 +1,5 @@
 import ./challenge { Challenge }
+import ./road { Road }
 
 fn run(edit game: Game, seconds: Int) {
   for _ in 0..seconds * ticks_per_second { game.tick() }
@@ -313,4 +314,65 @@ test "in challenge 5, a press every four seconds wins, and one every five is tol
 
   var game = running(:five)
   expect follow(edit game, ticks, ticks) == warned_at and headline(game) == ending
+}
+
+// Whether it would be won if the traffic were perfect from the next tick on.
+fn could_win(take attempt: Attempt) -> Bool {
+  perfect = Road.new(1, from_kmh(50))
+  while not attempt.has_ended() { attempt.watch(perfect) }
+  attempt.win() is not none
+}
+
+// Drives on, and reads the top line at each tick of the last 15 seconds.
+fn expect_honest(edit game: Game, ticks: Int) {
+  for _ in 0..ticks {
+    some(attempt) = copy game.attempt else panic("it's a challenge")
+    if attempt.has_ended() { return }
+    if attempt.tenths() >= 1650 {
+      if could_win(attempt) {
+        expect advice(game).contains(" pace ") and pause_note(game).contains(" pace ")
+      } else {
+        expect advice(game) == too_late and pause_note(game) == "PAUSED. {too_late}"
+      }
+    }
+
+    game.tick()
+  }
+}
+
+// Speeding up at about 2:13 wins at the very last tick.
+test "the top line names a pace just while there's time to win, however close it is" {
+  var game = running(:one), endings = List<Text>()
+  head_for(edit game, 26)
+  run(edit game, 133)
+  for _ in 0..5 {
+    var hurried = copy game
+    head_for(edit hurried, 48)
+    expect_honest(edit hurried, 3600)
+    endings.push_unique(headline(hurried))
+    game.tick()
+  }
+
+  expect endings.has("YOU WIN 3:00.0") and endings.has("TIME IS UP 3:00.0")
+}
+
+type Dawdle = Int where 100 <= it <= 160
+
+test "it does so in every challenge, after a late start and any blunders at the end" (
+  challenge: Challenge,
+  seconds: Dawdle,
+  blunders: Blunders,
+) {
+  var game = running(challenge)
+  head_for(edit game, 20)
+  run(edit game, seconds)
+  head_for(edit game, challenge.goal_kmh.round_up(2))
+  expect_honest(edit game, (168 - seconds) * ticks_per_second)
+  for blunder in blunders {
+    expect_honest(edit game, blunder.ticks)
+    head_for(edit game, 2 * blunder.half_kmh)
+    if blunder.brakes { game.pedals.tap_brakes() }
+  }
+
+  expect_honest(edit game, 3600)
 }
