@@ -27,6 +27,7 @@
     given the same keys.
 12. A game in which I never press `u` plays just as it would without that key, and as smoothly.
 13. What the screen says about a win, and whether it was saved, is true.
+14. The top line never says that it's too late while I could still win by driving on.
 
 ## Other rules that a player would notice
 - The loop is 396 m long, and starts with 22 cars at 50 km/h. Nothing is random.
@@ -69,6 +70,8 @@
   challenge.
 - The top line names a pace of 20 km/h until the traffic is even, and then the first pace above the
   goal. That's a safe way to win, and not the way to gold.
+- As soon as less time is left than is still to be held, it says "Too late to win. Press u or r."
+  instead of naming a pace. In a pause, that follows "PAUSED." The challenge still runs to 3:00.0.
 - `+` and `-` say that the traffic is fixed, in place of the line of keys, for three seconds.
 - Once it has ended, only `u`, `r`, `c` and `q` do anything. `c` and `c` come back to the result.
 - `u` goes back no further than 0:00.0, and never into the minute before the start.

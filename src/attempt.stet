@@ -47,6 +47,13 @@ pub fn Attempt.has_ended(self) -> Bool {
   @held_ticks >= ticks_to_win or @ticks >= ticks_allowed
 }
 
+// Whether less time is left than is still to be held.
+pub fn Attempt.is_too_late(self) -> Bool {
+  claim if @has_ended() { result == (@win() is none) }
+
+  ticks_allowed - @ticks < ticks_to_win - @held_ticks
+}
+
 pub fn Attempt.win(self) -> Win? {
   claim (result is not none) == (@held_ticks == 200)
 
@@ -66,6 +73,10 @@ pub fn Attempt.watch(edit self, road: Road) {
   require not @has_ended()
   claim @challenge == old @challenge and @seen == old @seen + [road.cars]
   claim @held_ticks == if meets_goal(road.cars, @challenge) { old @held_ticks + 1 } else { 0 }
+
+  // Once it's too late it stays so, and so can't end in a win. Until then, holding the goal wins.
+  claim if (old self).is_too_late() { @is_too_late() }
+  claim if meets_goal(road.cars, @challenge) { @is_too_late() == (old self).is_too_late() }
 
   @seen = proof_only(@seen + [road.cars])
   @ticks += 1

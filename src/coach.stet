@@ -59,9 +59,12 @@ pub fn headline(game: Game) -> Text {
   }
 }
 
+const too_late_words = "Too late to win. Press u or r."
+
 pub fn advice(game: Game) -> Text {
   if game.has_ended() { return "Press r to try again, or c for another challenge." }
   if game.attempt is some(attempt) {
+    if attempt.is_too_late() { return too_late_words }
     cue = next_cue(game, attempt)
     return "{order(game.pedals.pace_kmh, cue.kmh)}{cue.reason}."
   }
@@ -124,6 +127,7 @@ table patient_kmh(count: Int) -> Int {
 pub fn pause_note(game: Game) -> Text {
   note = "PAUSED. Press p to go on."
   some(attempt) = game.attempt else return note
+  if attempt.is_too_late() { return "PAUSED. {too_late_words}" }
   "{note} {order(game.pedals.pace_kmh, next_cue(game, attempt).kmh)}."
 }
 
