@@ -22,7 +22,8 @@
    give the same time.
 9. A best time is never lost or replaced by a slower one, even with two games open at once, or one
    killed while saving.
-10. Doing just what the top line says wins every challenge.
+10. Doing just what the top line says wins every challenge, if I start within five seconds, and
+    press at least once every four while an arrow is named. A late start or a blunder can lose.
 11. After going back with `u`, the traffic does exactly what it would have done from that moment,
     given the same keys.
 12. A game in which I never press `u` plays just as it would without that key, and as smoothly.

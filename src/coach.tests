@@ -215,12 +215,46 @@ fn Reader.wins(self, take game: Game) -> Bool {
   game.attempt?.win() is not none
 }
 
-// The slowest of these presses one key every five seconds.
+// The slowest of these presses one key every five seconds, which is enough only from 0:00.0.
 test "whoever does just what the top line says wins every challenge" {
   start = running(each(Challenge.all))
   presses = each(1, 2, 3, 10)
   for look_ticks in 1..=100 { expect Reader { look_ticks, presses }.wins(start) }
 }
+
+// The top line's promise is for a first press within five seconds, and then one in every four.
+type FirstTick = Int where 0 <= it <= 100
+type Wait = Int where 1 <= it <= 80
+
+// After the waits that are listed, each is the full four seconds.
+fn wins_after_waits(take game: Game, first_tick: FirstTick, waits: [Wait]) -> Bool {
+  for wait in [Int(first_tick)] + waits.map(wait => Int(wait)) {
+    for _ in 0..wait { game.tick() }
+    Reader { look_ticks: 1 }.obey(edit game)
+  }
+
+  for _ in 0..80 { game.tick() }
+  Reader { look_ticks: 80 }.wins(game)
+}
+
+test "a press every four seconds wins, from any start in the first five" {
+  start = running(each(Challenge.all))
+  for first_tick in 0..=100 { expect wins_after_waits(start, first_tick, []) }
+}
+
+test "so do presses at any uneven times within that limit" (
+  challenge: Challenge,
+  first_tick: FirstTick,
+  waits: List<Wait>,
+) {
+  expect wins_after_waits(running(challenge), first_tick, waits)
+}
+
+// A search for the worst timing found none that lost, and this one came closest, at 2:56.1.
+expect wins_after_waits(running(:one), 89, [
+  80, 80, 80, 78, 80, 27, 80, 80, 80, 80, 71, 80, 5, 10, 80, 80, 6, 80, 21, 80, 61, 80, 80, 80, 80,
+  80, 80, 80, 80, 80, 80, 80, 80, 80, 80, 80, 43, 80, 80, 80, 77, 27, 76, 72, 12, 17,
+])
 
 type Blunder { half_kmh: HalfKmh, brakes: Bool, ticks: LookTicks }
 type Blunders = List<Blunder> where it.size <= 6
