@@ -1,4 +1,5 @@
 import ./road { car_length, ring_length }
+import ./terminals { bright_green, shown_with }
 import ./units { ticks_per_second }
 
 fn Game.run(edit self, seconds: Int) {
@@ -70,4 +71,12 @@ test "the bar fills with the smooth ticks, and is full only when the jam is clea
   }
 
   expect game.judge.verdict == :cleared
+}
+
+test "with 16 colors, the legend's last swatch is green" {
+  var frame = Frame.new((50, 22))
+  draw(edit frame, Game.new())
+  swatches =
+    shown_with(:ansi16, frame).runs().flat_map(row => row.filter(run => run.text.contains("■")))
+  expect swatches.last()?.style.color == bright_green
 }

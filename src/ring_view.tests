@@ -1,3 +1,5 @@
+import ./game { Game }
+import ./terminals { bright_green, shown_with }
 import ./units { ticks_per_second }
 
 test "the lane is one unbroken loop that stays on the screen" {
@@ -153,6 +155,23 @@ test "each car is drawn once, where it is, in the color of its speed" {
       expect seen.filter(patch => is_at(car, patch.x, patch.y, frame)).map(patch => patch.colors)
         == [[color]]
     }
+  }
+}
+
+test "with 16 colors, just one car has the color of the YOU tag, and the fastest are green" {
+  var game = Game.new()
+  game.pedals.tap_brakes()
+  for _ in 0..20 * ticks_per_second { game.tick() }
+  frame = shown_with(:ansi16, picture(game.road, (50, 22)))
+  tag = frame.runs().flat_map(row => row.filter(run => run.text.contains("YOU")))[0]
+  seen = patches(frame)
+  expect seen.size == 22 and seen.count(patch => patch.colors.has(tag.style.color)) == 1
+
+  fastest = game.road.cars[1..].filter(car => units.to_kmh(car.speed) >= 60)
+  expect fastest.size == 3
+  for car in fastest {
+    expect seen.filter(patch => is_at(car, patch.x, patch.y, frame)).map(patch => patch.colors)
+      == [[bright_green]]
   }
 }
 
