@@ -5,6 +5,9 @@
   does, medal and all, since otherwise a slip would still mean driving it all again. Rule 8 is read
   as allowing that: what's left after `u` is one unbroken drive from the standard start, and its
   keys give the same time without `u`. The file doesn't record which times had that help.
+- Does rule 15 cover a car that shares a terminal cell with yours? A cell has one color, so such a
+  cell is still all drawn in yours, rather than hide the other car. That happens along your line in
+  the trace, and in queues on a screen smaller than 80 by 24.
 
 ## Rules that must always hold
 1. Cars never overlap or pass through each other, even where the loop joins, whatever I press.
@@ -29,6 +32,7 @@
 12. A game in which I never press `u` plays just as it would without that key, and as smoothly.
 13. What the screen says about a win, and whether it was saved, is true.
 14. The top line never says that it's too late while I could still win by driving on.
+15. With 16 colors or more, no other car has my car's color.
 
 ## Other rules that a player would notice
 - The loop is 396 m long, and starts with 22 cars at 50 km/h. Nothing is random.

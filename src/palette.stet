@@ -1,4 +1,5 @@
-// The colors, which are all among the 256 that nearly every terminal has.
+// The colors, which are all among the 256 that nearly every terminal has. One that has only 16
+// shows the nearest of those, so a green with much blue in it would become your car's cyan.
 import extra/tui { Color, Style }
 import ./challenge { Medal }
 import ./units { Speed, to_kmh }
@@ -26,7 +27,7 @@ pub table of_kmh(kmh: Int) -> Color {
   25..=34 => :numbered(220)
   35..=44 => :numbered(148)
   45..=59 => green
-  else    => :numbered(48)
+  else    => :numbered(47)
 }
 
 pub fn of_speed(speed: Speed) -> Color { of_kmh(to_kmh(speed)) }
