@@ -15,7 +15,8 @@
 3. A jam is declared cleared only when all the traffic has kept moving smoothly for a while, and a
    crawl doesn't count.
 4. With the opening 22 cars, the road flows until I disturb it, as adding cars can. With 22 cars or
-   more, one tap of the brakes starts a jam within seconds, and it doesn't go away by itself.
+   more, one tap of the brakes starts a jam within seconds, unless I'm still closing a long gap. At
+   the opening pace, it doesn't go away by itself.
 5. With up to 33 cars, patient driving really dissolves the jam, and so does doing just what the
    status line says.
 6. My car is always on the road, and adding or removing traffic moves no other car.

@@ -48,6 +48,39 @@ test "with 22 cars or more, a tap starts a jam within five seconds, and it outla
   }
 }
 
+// Taps, sets a pace of 30 five seconds later, and drives until that jam is cleared.
+fn just_cleared() -> Game {
+  var game = Game.new()
+  game.pedals.tap_brakes()
+  game.run(5)
+  game.set_pace(30)
+  while game.judge.verdict is :jammed { game.tick() }
+  game
+}
+
+test "a tap starts no jam while you're still closing a long gap, but does once you've closed it" {
+  (seconds, jams) = each((7, false), (30, true))
+  var game = just_cleared()
+  game.set_pace(70)
+  game.run(seconds)
+  expect game.judge.verdict != :jammed
+  game.pedals.tap_brakes()
+  game.run(4)
+  for _ in 0..100 {
+    game.run(1)
+    expect (game.judge.verdict == :jammed) == jams
+  }
+}
+
+test "at a patient pace, a tap starts a jam that clears with no key pressed" {
+  var game = just_cleared()
+  game.pedals.tap_brakes()
+  game.run(5)
+  expect game.judge.verdict == :jammed
+  game.run(60)
+  expect game.judge.verdict == :cleared
+}
+
 fn jammed_game_of(count: Int) -> Game {
   var game = jammed_game()
   while game.road.cars.size > count { game.remove_car() }
