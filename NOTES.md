@@ -1,10 +1,9 @@
 # Notes
 
 ## Open questions about the spec
-- Should a win count as a best time if `u` was used on the way? The ticket doesn't say. For now it
-  does, medal and all, since otherwise a slip would still mean driving it all again. Rule 8 is read
-  as allowing that: what's left after `u` is one unbroken drive from the standard start, and its
-  keys give the same time without `u`. The file doesn't record which times had that help.
+- Is a win an "unsaved best" if it's slower than a best that was saved in a file that has since been
+  spoiled or moved? For now it isn't. Its result says that it wasn't saved, but neither the list nor
+  `q` writes anything for it. The next win saves the faster time again.
 - Does rule 15 cover a car that shares a terminal cell with yours? A cell has one color, so such a
   cell is still all drawn in yours, rather than hide the other car. That happens along your line in
   the trace, and in queues on a screen smaller than 80 by 24.
@@ -23,7 +22,8 @@
 7. Nothing moves while the game is paused, though `u` can put an earlier moment in its place.
 8. A best time is always one that was really driven, in that challenge, from its standard start,
    with its own cars, to a win. Every run starts the same, and the same keys at the same moments
-   give the same time.
+   give the same time. A win counts, medal and all, whether or not `u` was used, and the file
+   doesn't mark it.
 9. A best time is never lost or replaced by a slower one, even with two games open at once, or one
    killed while saving.
 10. Doing just what the top line says wins every challenge, if I start within five seconds, and
@@ -48,7 +48,7 @@
 - A new car takes the middle of the longest gap, which may be yours, at its neighbors' average
   speed. If no gap leaves it a meter at each end, nothing is added, and the count says "full".
 - Removing takes the most hemmed in car, down to yours alone. With 21 cars or fewer, a jam can fade
-  by itself, and in free play that counts as clearing it.
+  by itself, so removing cars may clear a jam in free play.
 - With 35 cars or more, the traffic can only crawl, so no jam can be cleared. With 34, one can be,
   but only by creeping up to tailgate, which leaves the others just enough room. The status line
   says which it is, and suggests removing cars.
