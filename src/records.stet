@@ -31,7 +31,7 @@ pub type Records {
   // The best of all that this game has read or won, whether or not it's in the file.
   pub readonly best: BestTimes = BestTimes.new(),
   // The challenges whose best was won in this game, and hasn't reached the file yet. A best that
-  // was saved doesn't come back here, even if its file goes.
+  // was saved doesn't come back here just because its file goes.
   unsaved: List<Challenge> = [],
   // What went wrong the last time that the file was used.
   pub readonly trouble: Trouble? = none,
@@ -70,6 +70,7 @@ pub fn Records.finish(edit self) {
 pub fn Records.add(edit self, win: Win) {
   claim @best.of(win.challenge) is some(time) and time <= win.time
   claim @report is some(report) and report.win == win
+  claim before save(known) { known.of(win.challenge) is some(time) and time <= win.time }
 
   var earlier = copy @best
   @best.add(win)
