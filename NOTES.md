@@ -6,7 +6,7 @@
   `q` writes anything for it. The next win saves the faster time again.
 - Does rule 15 cover a car that shares a terminal cell with yours? A cell has one color, so such a
   cell is still all drawn in yours, rather than hide the other car. That happens along your line in
-  the trace, and in queues on a screen smaller than 80 by 24.
+  the trace, and in queues, though seldom on a screen of 80 by 24 or more.
 
 ## Rules that must always hold
 1. Cars never overlap or pass through each other, even where the loop joins, whatever I press.
@@ -87,8 +87,8 @@
   "unknown", and it isn't called a new best. If it knows one, the win is compared with that.
 - A result keeps what it first said, whatever happens to the file. Only its warnings go, once the
   game finds that time, or a faster one, saved. If the file has one at the win, there are none.
-- A win waits up to two seconds for another game to finish saving, and then says that it wasn't
-  saved.
+- A win waits up to two seconds for another game to finish saving, and then counts as one that
+  couldn't be written.
 - The best times are read again whenever the list opens, and at each win, so other games' wins
   count.
 - A best that couldn't be saved still counts in this game. It's tried again, just as at a win, when

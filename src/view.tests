@@ -822,7 +822,7 @@ fn expect_as_model(happenings: [Happening]) {
   }
 }
 
-test "whatever happens to the file, a best is saved once it can be, and the screen tells the truth" (
+test "whatever happens to the file, a best is saved once it can be, and the screen is truthful" (
   happenings: Happenings,
 ) {
   expect_as_model(happenings)
