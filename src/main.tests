@@ -1,6 +1,7 @@
 // These tests run the real main on a fake terminal. Time is simulated, so waiting takes no time.
 import sockets { FakeSignals }
 import system { FakeDisk, FakeEnv, FakeLog, FakeStdin, FakeStdout }
+import tasks
 import unix { FakeTerminal }
 
 with Env = FakeEnv.new(),
@@ -24,6 +25,29 @@ test "Ctrl-C isn't a success" {
   run_as_written()
   Stdin.after(1s, "\x03")
   expect main() == 130
+}
+
+test "q saves a win once a bad file is moved away, but Ctrl-C doesn't" {
+  (key, exit_code, is_saved) = each(("q", 0, true), ("\x03", 130, false))
+  run_as_written()
+  Env.vars["XDG_STATE_HOME"] = "/state"
+  file: Path = "/state/ringroad/best-times.json"
+  io.make_private_folders("/state/ringroad")
+  io.save(file, "junk")
+
+  Stdin.after(1s, "c1{"s".repeat(12)}p")
+  Stdin.after(21s, "w".repeat(11))
+  Stdin.after(71s, key)
+  (code, _) = tasks.all(
+    () => main(),
+    () => {
+      _ = tasks.sleep(70s)
+      expect Stdout.out.contains("This win wasn't saved.")
+      io.rename(file, "/state/ringroad/moved.json")
+    },
+  )
+
+  expect code == exit_code and io.exists(file) == is_saved
 }
 
 test "the terminal is put back after SIGTERM" {

@@ -1053,3 +1053,96 @@ test "u takes away a win's result and its held seconds, but not its best time" {
   var later = after_pressing("c")
   expect later.sees_line("0:55 0:42.0 gold")
 }
+
+test "the goal's line gains its bar at 45 columns, and the gold time at 70" {
+  bar = "░".repeat(12)
+  (columns, rest) =
+    each((44, ""), (45, " {bar}"), (69, " {bar}"), (70, " {bar} challenge 3, gold 1:15"))
+
+  var player = player_at((columns, 24), "c3")
+  expect player.line(1) == "goal 39 km/h held 0.0 of 10 s{rest}"
+}
+
+test "the list explains the challenges from 56 by 17, and below that still has all five" {
+  (size, explains) = each(((56, 17), true), ((55, 17), false), ((56, 16), false))
+  var player = player_at(size, "c")
+  expect player.sees("Win the speed back") == explains
+  expect player.sees_all(["1 22 47", "2 24 43", "3 26 39", "4 28 35", "5 30 31"])
+}
+
+test "with 32 cars, the top line has you hold a crawl and then ease up, which clears the jam" {
+  var player = after_pressing("{"+".repeat(10)} ")
+  player.set_pace(16)
+  player.wait_for("CRAWLING 0:48")
+  expect player.top_line() == "CRAWLING 0:48 Hold this crawl until the last ripple has gone."
+  player.wait_for("Ease up")
+  expect player.top_line()
+    == "CRAWLING 0:59 A crawl doesn't count. Ease up to a pace of 26 km/h with ↑."
+  player.set_pace(26)
+  player.wait_for("JAM CLEARED")
+  expect player.top_line() == "JAM CLEARED 1:49 Well driven! Tap space for another."
+}
+
+test "u takes back a tap that made it too late, and the win that follows is green" {
+  var player = after_pressing("c1")
+  player.set_pace(26)
+  player.skip(132s)
+  player.set_pace(48)
+  player.skip(41s)
+  expect player.sees_all(["2:53.0", "held 4.1 of 10 s"])
+  player.press(" ")
+  player.wait(2s)
+  expect player.top_line().ends_with("2:55.0 {too_late}")
+
+  player.press("u")
+  expect player.top_line() == "FLOWING 2:50.0 PAUSED. Press p to go on. Hold pace 48."
+  expect player.sees_line("held 1.1 of 10 s")
+  player.press("p")
+  player.wait(9s)
+  expect player.sees_all(["YOU WIN 2:58.9", "Bronze in 2:58.9"])
+  expect player.headline_color() == palette.green
+}
+
+test "a cleared jam is green even when it's too late to win, and time being up is red" {
+  var player = after_pressing("c1")
+  player.set_pace(30)
+  player.skip(175s)
+  expect player.top_line() == "JAM CLEARED 2:55.0 {too_late}"
+  expect player.headline_color() == palette.green
+  player.wait(5s)
+  expect player.sees("TIME IS UP 3:00.0") and player.headline_color() == palette.red
+}
+
+test "a win that's slower than a saved best isn't an unsaved best, though the file has gone" {
+  var player = after_winning()
+  put_in_file("junk")
+  player.drive("r", bronze_drive)
+  result = player.picture()
+  expect player.sees("Bronze in 1:26.9")
+  expect player.remarks()
+    == ["Previous best: 1:07.0", "You didn't beat it.", "This win wasn't saved.", cant_read]
+
+  move_file_away()
+  player.press("c")
+  expect player.sees_line("0:55 1:07.0 silver") and not player.sees_warning()
+  player.press("c")
+  expect player.picture() == result
+  player.press("q")
+  expect player.session.has_quit() and file_contents() is none
+}
+
+fn Player.line(edit self, row: Size) -> Text {
+  @frame().text().lines()[row].words().list().join(" ")
+}
+
+fn Player.headline_color(edit self) -> Color { @picture()[0][0].style.color }
+
+// Waits until the screen has these words, which has to be within a minute.
+fn Player.wait_for(edit self, words: Str) {
+  for _ in 0..60 * units.ticks_per_second {
+    if @sees(words) { return }
+    @session.advance(tick_time)
+  }
+
+  expect @sees(words)
+}
