@@ -1,22 +1,16 @@
 import ./challenge { Challenge }
+import ./games { after_a_tap, jam_of, run, running, set_cars, set_pace }
 import ./road { Road }
 
-fn run(edit game: Game, seconds: Int) {
-  for _ in 0..seconds * ticks_per_second { game.tick() }
-}
-
 test "a player who does as the coach says clears the jam within three minutes" {
-  var game = Game.new()
-  game.pedals.tap_brakes()
-  run(edit game, 20)
+  var game = after_a_tap(20)
   count = each(2..=33)
-  while game.road.cars.size > count { game.remove_car() }
-  while game.road.cars.size < count { game.add_car() }
+  set_cars(edit game, count)
 
   for _ in 0..90 {
     match situation(game) {
       :cleared => break
-      :jammed => while game.pedals.pace_kmh > patient_kmh(count) { game.pedals.slow_down() }
+      :jammed => set_pace(edit game, min(game.pedals.pace_kmh, patient_kmh(count)))
       :crawling => if game.pedals.pace_kmh < crawl_kmh { game.pedals.speed_up() }
       else => {}
     }
@@ -29,7 +23,7 @@ test "a player who does as the coach says clears the jam within three minutes" {
 
 test "the coach says when there are too many cars to win" {
   var game = Game.new()
-  while game.road.cars.size < 33 { game.add_car() }
+  set_cars(edit game, 33)
   expect not advice(game).contains("Remove")
   game.add_car()
   expect advice(game) == "This many cars can barely beat a crawl. Remove one with -."
@@ -41,7 +35,7 @@ test "the coach says when there are too many cars to win" {
 
 test "an even crawl is called a crawl, and the jam's clock keeps running" {
   var game = Game.new()
-  while game.pedals.pace_kmh > 10 { game.pedals.slow_down() }
+  set_pace(edit game, 10)
   run(edit game, 120)
   expect headline(game).starts_with("CRAWLING 1:5") and advice(game).contains("doesn't count")
 }
@@ -66,7 +60,7 @@ test "the status line tells each stage of a jam, in order" {
   expect story(edit game, 5)
     == [("FLOWING", "Tap space to b"), ("UNEVEN", "Watch the cars"), ("JAM", "Hold a pace of")]
 
-  while game.pedals.pace_kmh > 30 { game.pedals.slow_down() }
+  set_pace(edit game, 30)
   expect story(edit game, 90) == [
     ("JAM", "Hold a pace of"),
     ("JAM EASING", "The queue has "),
@@ -78,17 +72,15 @@ test "the status line tells each stage of a jam, in order" {
 }
 
 test "the pace in the advice is the one that's tested above" {
-  var game = Game.new()
-  game.pedals.tap_brakes()
-  run(edit game, 20)
+  var game = after_a_tap(20)
   (count, kmh) = each((24, 30), (25, 26), (29, 26), (30, 16), (33, 16))
-  while game.road.cars.size < count { game.add_car() }
+  set_cars(edit game, count)
   expect patient_kmh(count) == kmh and advice(game).contains("about {kmh} km/h")
 }
 
 test "alone on the road, you're told how to add traffic" {
   var game = Game.new()
-  while game.road.cars.size > 1 { game.remove_car() }
+  set_cars(edit game, 1)
   expect advice(game).contains("Add traffic with +")
 }
 
@@ -98,26 +90,19 @@ type Reader { look_ticks: LookTicks, presses: Presses = 1 }
 type LookTicks = Int where 1 <= it <= 100
 type Presses = Int where 1 <= it <= 10
 
-fn head_for(edit game: Game, kmh: Int, presses: Int = 40) {
-  for _ in 0..presses {
-    if game.pedals.pace_kmh > kmh {
-      game.pedals.slow_down()
-    } else if game.pedals.pace_kmh < kmh {
-      game.pedals.speed_up()
-    }
-  }
-}
-
 fn Reader.obey(self, edit game: Game) {
   words = advice(game)
-  if words.cut_text(" pace to ").1 is some(rest) {
-    head_for(edit game, rest.cut(' ').0.to_int() else panic("no pace in: {words}"), @presses)
-  } else if words.cut_text("a pace of ").1 is some(rest) {
-    kmh = rest.trim_prefix("about ").cut(' ').0.to_int() else panic("no pace in: {words}")
-    head_for(edit game, kmh, @presses)
+  if named_pace(words) is some(kmh) {
+    (pace, reach) = (game.pedals.pace_kmh, @presses * pedals.step_kmh)
+    set_pace(edit game, kmh.clamp(pace - reach, pace + reach))
   } else if words.contains("↑") {
     game.pedals.speed_up()
   }
+}
+
+fn named_pace(words: Str) -> Int? {
+  rest = try (words.cut_text(" pace to ").1 else words.cut_text("a pace of ").1)
+  rest.trim_prefix("about ").cut(' ').0.to_int() else panic("no pace in: {words}")
 }
 
 // Plays until a jam is on or off as asked, and returns false if the time runs out first.
@@ -139,18 +124,6 @@ fn Reader.jams_again(self, edit game: Game) -> Bool {
   @play_until(edit game, is_jammed: true, minutes: 4)
 }
 
-// The traffic is changed `seconds` after a tap of the brakes.
-fn jam_of(count: Int, seconds: Int, kmh: Int = 50) -> Game {
-  var game = Game.new()
-  game.pedals.tap_brakes()
-  run(edit game, 3)
-  head_for(edit game, kmh)
-  run(edit game, seconds - 3)
-  while game.road.cars.size > count { game.remove_car() }
-  while game.road.cars.size < count { game.add_car() }
-  game
-}
-
 test "pressing ↑ for as long as the coach says to doesn't overshoot into a new jam" {
   var game = jam_of(32, 20)
   expect Reader { look_ticks: 40, presses: 10 }.clears(edit game)
@@ -158,7 +131,7 @@ test "pressing ↑ for as long as the coach says to doesn't overshoot into a new
 
 test "pressing ↑ after a win, if the coach says to, doesn't bring the jam back" {
   var game = jam_of(31, 20)
-  head_for(edit game, 26)
+  set_pace(edit game, 26)
   while game.judge.verdict is :jammed { game.tick() }
   expect not Reader { look_ticks: 40 }.jams_again(edit game)
 }
@@ -166,7 +139,7 @@ test "pressing ↑ after a win, if the coach says to, doesn't bring the jam back
 test "the coach doesn't say to ease up while there's still a wave in a heavy crawl" {
   var game = jam_of(33, 10)
   run(edit game, 10)
-  head_for(edit game, 16)
+  set_pace(edit game, 16)
   while situation(game) is not :crawling { game.tick() }
   expect judge.has_queue(game.road) and not advice(game).contains("↑")
 }
@@ -196,12 +169,6 @@ test "whoever does just what the status line says clears any jam of up to 33 car
 test "whoever goes on doing what it says keeps the jam away" (reader: Reader, count: Winnable) {
   var game = jam_of(count, 20)
   expect reader.clears(edit game) and not reader.jams_again(edit game)
-}
-
-fn running(challenge: Challenge) -> Game {
-  var game = Game.start(challenge)
-  game.is_paused = false
-  game
 }
 
 fn Reader.wins(self, take game: Game) -> Bool {
@@ -266,7 +233,7 @@ test "it still leads to a win after up to half a minute of any driving" (
 ) {
   var game = running(challenge)
   for blunder in blunders {
-    head_for(edit game, 2 * blunder.half_kmh)
+    set_pace(edit game, 2 * blunder.half_kmh)
     if blunder.brakes { game.pedals.tap_brakes() }
     for _ in 0..blunder.ticks { game.tick() }
   }
@@ -284,7 +251,7 @@ test "it doesn't say to go faster while a ripple is left that would grow" {
     (26, false),
     (26, false),
   ] {
-    head_for(edit game, kmh)
+    set_pace(edit game, kmh)
     if brakes { game.pedals.tap_brakes() }
     run(edit game, 5)
   }
@@ -316,7 +283,7 @@ test "the top line tells each stage of a challenge, in order" {
 
 test "clearing the jam doesn't end a challenge, and the top line says to go faster" {
   var game = running(:one)
-  head_for(edit game, 30)
+  set_pace(edit game, 30)
   while game.judge.verdict is :jammed { game.tick() }
   expect headline(game) == "JAM CLEARED 0:46.5" and advice(game).contains("go faster")
   run(edit game, 60)
@@ -377,11 +344,11 @@ fn expect_honest(edit game: Game, ticks: Int) {
 // Speeding up at about 2:13 wins at the very last tick.
 test "the top line names a pace just while there's time to win, however close it is" {
   var game = running(:one), endings = List<Text>()
-  head_for(edit game, 26)
+  set_pace(edit game, 26)
   run(edit game, 133)
   for _ in 0..5 {
     var hurried = copy game
-    head_for(edit hurried, 48)
+    set_pace(edit hurried, 48)
     expect_honest(edit hurried, 3600)
     endings.push_unique(headline(hurried))
     game.tick()
@@ -398,13 +365,13 @@ test "it does so in every challenge, after a late start and any blunders at the 
   blunders: Blunders,
 ) {
   var game = running(challenge)
-  head_for(edit game, 20)
+  set_pace(edit game, 20)
   run(edit game, seconds)
-  head_for(edit game, challenge.goal_kmh.round_up(2))
+  set_pace(edit game, challenge.goal_kmh.round_up(2))
   expect_honest(edit game, (168 - seconds) * ticks_per_second)
   for blunder in blunders {
     expect_honest(edit game, blunder.ticks)
-    head_for(edit game, 2 * blunder.half_kmh)
+    set_pace(edit game, 2 * blunder.half_kmh)
     if blunder.brakes { game.pedals.tap_brakes() }
   }
 

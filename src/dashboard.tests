@@ -1,10 +1,7 @@
+import ./games { after_a_tap, run, set_cars, set_pace }
 import ./road { car_length, ring_length }
 import ./terminals { bright_green, shown_with }
 import ./units { ticks_per_second }
-
-fn Game.run(edit self, seconds: Int) {
-  for _ in 0..seconds * ticks_per_second { @tick() }
-}
 
 // The figure beside this label, as it's drawn.
 fn shown(game: Game, name: Str) -> Text? {
@@ -26,13 +23,12 @@ test "the opening readings" {
 test "every reading follows the road, through a jam and across the join" {
   var game = Game.new()
   count = each(1, 2, 22, 30)
-  while game.road.cars.size > count { game.remove_car() }
-  while game.road.cars.size < count { game.add_car() }
-  for _ in 0..3 { game.pedals.slow_down() }
+  set_cars(edit game, count)
+  set_pace(edit game, 44)
   game.pedals.tap_brakes()
 
   for _ in 0..90 {
-    game.run(1)
+    run(edit game, 1)
     cars = game.road.cars
     speeds = cars.map(car => kmh(car.speed)).sorted()
 
@@ -51,18 +47,16 @@ test "the pace is the one that you set, except while you brake" {
   game.pedals.speed_up()
   expect shown(game, "pace") == "52 km/h"
   game.pedals.tap_brakes()
-  game.run(1)
+  run(edit game, 1)
   expect shown(game, "pace") == "BRAKING"
-  game.run(1)
+  run(edit game, 1)
   expect shown(game, "pace") == "52 km/h"
 }
 
 test "the bar fills with the smooth ticks, and is full only when the jam is cleared" {
-  var game = Game.new()
-  game.pedals.tap_brakes()
-  game.run(5)
+  var game = after_a_tap(5)
   expect shown(game, "smooth") == "░░░░░░░░░░░░"
-  for _ in 0..10 { game.pedals.slow_down() }
+  set_pace(edit game, 30)
 
   for _ in 0..90 * ticks_per_second {
     game.tick()

@@ -1,59 +1,40 @@
 // These tests play whole games.
 import ./coach
+import ./games { after_a_tap, jam_of, run, running, set_cars, set_pace }
 import ./road { car_length, ring_length }
 import ./units { meter, to_kmh }
 
-fn Game.run(edit self, seconds: Int) {
-  for _ in 0..seconds * ticks_per_second { @tick() }
-}
-
-fn Game.set_pace(edit self, kmh: Int) {
-  while @pedals.pace_kmh > kmh { @pedals.slow_down() }
-  while @pedals.pace_kmh < kmh { @pedals.speed_up() }
-}
-
-fn jammed_game() -> Game {
-  var game = Game.new()
-  game.pedals.tap_brakes()
-  game.run(3)
-  expect game.judge.verdict == :jammed
-  game.run(27)
-  game
-}
-
 test "a patient pace clears the jam within two minutes" {
-  var game = jammed_game()
-  game.set_pace(each(26, 30, 34, 38))
-  game.run(120)
+  var game = jam_of(22)
+  set_pace(edit game, each(26, 30, 34, 38))
+  run(edit game, 120)
   expect game.judge.verdict == :cleared
 }
 
 test "stopping, crawling, doing nothing and racing don't clear it" {
-  var game = jammed_game()
-  game.set_pace(each(0, 10, 24, 50, 80))
+  var game = jam_of(22)
+  set_pace(edit game, each(0, 10, 24, 50, 80))
   for _ in 0..300 {
-    game.run(1)
+    run(edit game, 1)
     expect game.judge.verdict == :jammed
   }
 }
 
 test "with 22 cars or more, a tap starts a jam within five seconds, and it outlasts ten minutes" {
   var game = Game.new()
-  for _ in 22..each(22..=44) { game.add_car() }
+  set_cars(edit game, each(22..=44))
   game.pedals.tap_brakes()
-  game.run(5)
+  run(edit game, 5)
   for _ in 0..600 {
     expect game.judge.verdict == :jammed
-    game.run(1)
+    run(edit game, 1)
   }
 }
 
 // Taps, sets a pace of 30 five seconds later, and drives until that jam is cleared.
 fn just_cleared() -> Game {
-  var game = Game.new()
-  game.pedals.tap_brakes()
-  game.run(5)
-  game.set_pace(30)
+  var game = after_a_tap(5)
+  set_pace(edit game, 30)
   while game.judge.verdict is :jammed { game.tick() }
   game
 }
@@ -61,13 +42,13 @@ fn just_cleared() -> Game {
 test "a tap starts no jam while you're still closing a long gap, but does once you've closed it" {
   (seconds, jams) = each((7, false), (30, true))
   var game = just_cleared()
-  game.set_pace(70)
-  game.run(seconds)
+  set_pace(edit game, 70)
+  run(edit game, seconds)
   expect game.judge.verdict != :jammed
   game.pedals.tap_brakes()
-  game.run(4)
+  run(edit game, 4)
   for _ in 0..100 {
-    game.run(1)
+    run(edit game, 1)
     expect (game.judge.verdict == :jammed) == jams
   }
 }
@@ -75,50 +56,43 @@ test "a tap starts no jam while you're still closing a long gap, but does once y
 test "at a patient pace, a tap starts a jam that clears with no key pressed" {
   var game = just_cleared()
   game.pedals.tap_brakes()
-  game.run(5)
+  run(edit game, 5)
   expect game.judge.verdict == :jammed
-  game.run(60)
+  run(edit game, 60)
   expect game.judge.verdict == :cleared
-}
-
-fn jammed_game_of(count: Int) -> Game {
-  var game = jammed_game()
-  while game.road.cars.size > count { game.remove_car() }
-  while game.road.cars.size < count { game.add_car() }
-  game
 }
 
 // With more cars, a wave grows enough in one lap to block even this pace.
 test "with up to 31 cars, one steady pace clears a jam from a standstill" {
-  var game = jammed_game_of(each(1..=31))
-  game.set_pace(0)
-  game.run(60)
-  game.set_pace(26)
-  game.run(240)
+  var game = jam_of(each(1..=31))
+  set_pace(edit game, 0)
+  run(edit game, 60)
+  set_pace(edit game, 26)
+  run(edit game, 240)
   expect game.judge.verdict == :cleared
 }
 
 // Evenly spaced, 34 cars would be crawling.
 test "with up to 33 cars, settling at a crawl and then easing up clears a jam" {
-  var game = jammed_game_of(each(1..=33))
-  game.set_pace(16)
-  game.run(120)
+  var game = jam_of(each(1..=33))
+  set_pace(edit game, 16)
+  run(edit game, 120)
   expect game.judge.verdict == :jammed
   for _ in 0..5 {
     game.pedals.speed_up()
-    game.run(5)
+    run(edit game, 5)
   }
 
-  game.run(60)
+  run(edit game, 60)
   expect game.judge.verdict == :cleared
 }
 
 // Switches between 26 and 24 km/h, to average a speed that the pedals can't hold.
 fn Game.feather(edit self, times: Int, fast_ticks: Int, slow_ticks: Int) {
   for _ in 0..times {
-    @set_pace(26)
+    set_pace(edit self, 26)
     for _ in 0..fast_ticks { @tick() }
-    @set_pace(24)
+    set_pace(edit self, 24)
     for _ in 0..slow_ticks { @tick() }
   }
 }
@@ -126,27 +100,27 @@ fn Game.feather(edit self, times: Int, fast_ticks: Int, slow_ticks: Int) {
 // Settles the traffic at a crawl, and then creeps up on the car ahead too gently to start a wave.
 fn Game.creep_up(edit self) {
   for kmh in [16, 16, 16, 18, 20, 22, 24] {
-    @set_pace(kmh)
-    @run(60)
+    set_pace(edit self, kmh)
+    run(edit self, 60)
   }
 
   @feather(30, 10, 10)
   @feather(30, 7, 5)
-  @set_pace(26)
+  set_pace(edit self, 26)
 }
 
 test "with 34 cars, tailgating can just clear a jam, and the coach says so" {
-  var game = jammed_game_of(34)
+  var game = jam_of(34)
   game.creep_up()
-  game.run(5)
+  run(edit game, 5)
   expect game.judge.verdict == :jammed and coach.advice(game).starts_with("That's it")
-  game.run(6)
+  run(edit game, 6)
   expect game.judge.verdict == :cleared and coach.advice(game).starts_with("Well driven")
   expect game.road.ahead_of(0).gap < 4000
 }
 
 test "with 35 cars or more, the same driving never beats a crawl" {
-  var game = jammed_game_of(each(35, 36, 40, 44))
+  var game = jam_of(each(35, 36, 40, 44))
   game.creep_up()
   for _ in 0..60 * ticks_per_second {
     game.tick()
@@ -167,7 +141,7 @@ test "35 cars or more can't stay smooth for four seconds, from any speed or gap 
 ) {
   var game = Game { road: moving_road(count, your_gap * 500, kmh) }
   for stint in [Stint { kmh, ticks: 20 }] + stints + List.filled(10, Stint { kmh: 26, ticks: 20 }) {
-    game.set_pace(stint.kmh)
+    set_pace(edit game, stint.kmh)
     for _ in 0..stint.ticks {
       game.tick()
       expect game.judge.smooth_ticks < 4 * ticks_per_second
@@ -191,9 +165,9 @@ fn moving_road(count: Size, your_gap: Int, kmh: Int) -> Road {
 }
 
 test "changing the traffic starts the count of smooth seconds again" {
-  var game = jammed_game()
-  game.set_pace(30)
-  game.run(120)
+  var game = jam_of(22)
+  set_pace(edit game, 30)
+  run(edit game, 120)
   if each(true, false) { game.add_car() } else { game.remove_car() }
   expect game.judge.verdict == :no_jam and game.judge.smooth_ticks == 0
 }
@@ -205,10 +179,10 @@ type Few = Int where 1 <= it <= 20
 fn Game.play(edit self, move: Move) {
   match move {
     :brake => @pedals.tap_brakes()
-    :pace(kmh) => @set_pace(kmh)
+    :pace(kmh) => set_pace(edit self, kmh)
     :add(count) => for _ in 0..count { @add_car() }
     :remove(count) => for _ in 0..count { @remove_car() }
-    :wait(seconds) => @run(seconds)
+    :wait(seconds) => run(edit self, seconds)
   }
 }
 
@@ -266,13 +240,13 @@ test "a challenge starts paused, where free play would be a minute after adding 
   )
 
   var free = Game.new(), game = Game.start(challenge)
-  for _ in 22..count { free.add_car() }
+  set_cars(edit free, count)
   free.pedals.tap_brakes()
-  free.run(60)
+  run(edit free, 60)
 
   // None of this may change anything.
   if each(true, false) { game.add_car() } else { game.remove_car() }
-  game.run(1)
+  run(edit game, 1)
 
   expect (game.road, game.history, game.pedals) == (free.road, free.history, free.pedals)
   expect game.is_paused and game.judge.verdict == :jammed and game.attempt?.ticks == 0
@@ -283,15 +257,14 @@ test "a challenge starts paused, where free play would be a minute after adding 
 
 // Sets each pace at its second, and drives on to the end.
 fn drive(challenge: Challenge, paces: [(Int, Int)]) -> Game {
-  var game = Game.start(challenge), now = 0
-  game.is_paused = false
+  var game = running(challenge), now = 0
   for (kmh, second) in paces {
-    game.run(second - now)
-    game.set_pace(kmh)
+    run(edit game, second - now)
+    set_pace(edit game, kmh)
     now = second
   }
 
-  game.run(180 - now)
+  run(edit game, 180 - now)
   game
 }
 
@@ -317,7 +290,7 @@ expect ending(:five, [(16, 0), (32, 20)]) == "nothing at 1800"
 test "the road stops at a win, or when time is up" {
   var game = drive(:one, [(26, 0), (each(26, 48), 20)])
   cars = copy game.road.cars
-  game.run(1)
+  run(edit game, 1)
   expect game.road.cars == cars
 }
 

@@ -1,4 +1,5 @@
 import ./challenge { Challenge }
+import ./games { is_same }
 
 type Key = brake | faster | slower | add | remove
 type Move = press(Key) | wait(Ticks) | wait_fives(Few) | back(Few)
@@ -17,11 +18,17 @@ fn press(edit game: Game, key: Key) {
 }
 
 // A slow model, which keeps no moments. It notes when each key was pressed, and plays them again.
-type Model { start: Game, keys: List<(Int, Key)> = [], now: Int = 0, latest: Int = 0 }
+type Model {
+  start: Game,
+  is_paused: Bool,
+  keys: List<(Int, Key)> = [],
+  now: Int = 0,
+  latest: Int = 0,
+}
 
 fn Model.go_back(edit self) {
   now = max(max(@now - 100, @latest - 600), 0)
-  @now = now
+  (@now, @is_paused) = (now, true)
   @keys.retain(((time, _)) => time <= now)
 }
 
@@ -35,16 +42,19 @@ fn Model.replay(self) -> Game {
   }
 
   for _ in now..@now { game.tick() }
+  game.is_paused = @is_paused
   game
 }
 
 // The real thing, beside its model.
 type Pair { game: Game, past: Past = Past.new(), model: Model }
 
-fn Pair.new(start: Game) -> Pair { Pair { game: start, model: Model { start } } }
+fn Pair.new(start: Game) -> Pair {
+  Pair { game: start, model: Model { start, is_paused: start.is_paused } }
+}
 
 fn Pair.wait(edit self, ticks: Int) {
-  @game.is_paused = false
+  (@game.is_paused, @model.is_paused) = (false, false)
   for _ in 0..ticks {
     if not @game.has_ended() { @model.now += 1 }
     @past.tick(edit @game)
@@ -71,14 +81,6 @@ fn Pair.play(edit self, move: Move) {
   }
 
   expect is_same(@game, @model.replay())
-}
-
-fn is_same(game: Game, other: Game) -> Bool {
-  (game.road, game.pedals, game.history) == (other.road, other.pedals, other.history)
-    and (game.judge.verdict, game.judge.jam_ticks, game.judge.smooth_ticks)
-      == (other.judge.verdict, other.judge.jam_ticks, other.judge.smooth_ticks)
-    and game.attempt.map(it => (it.challenge, it.ticks, it.held_ticks))
-      == other.attempt.map(it => (it.challenge, it.ticks, it.held_ticks))
 }
 
 test "whatever is taken back, the game is the one that the keys that are left would give" (

@@ -1,4 +1,4 @@
-import ./game { Game }
+import ./games { after_a_tap }
 import ./terminals { bright_green, shown_with }
 import ./units { ticks_per_second }
 
@@ -159,9 +159,7 @@ test "each car is drawn once, where it is, in the color of its speed" {
 }
 
 test "with 16 colors, just one car has the color of the YOU tag, and the fastest are green" {
-  var game = Game.new()
-  game.pedals.tap_brakes()
-  for _ in 0..20 * ticks_per_second { game.tick() }
+  game = after_a_tap(20)
   frame = shown_with(:ansi16, picture(game.road, (50, 22)))
   tag = frame.runs().flat_map(row => row.filter(run => run.text.contains("YOU")))[0]
   seen = patches(frame)

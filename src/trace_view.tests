@@ -1,7 +1,8 @@
 import ./game { Game }
+import ./games { run }
 
 fn trace_after(take game: Game, seconds: Int) -> Frame {
-  for _ in 0..seconds * ticks_per_second { game.tick() }
+  run(edit game, seconds)
   var frame = Frame.new((40 + scale_columns, 20))
   draw(edit frame, game.history)
   frame
@@ -110,10 +111,10 @@ test "the scale is there from the start, and counts back from the newest line" {
 test "at any size, the scale tells how long ago a jam began" {
   size = each((12, 6), (27, 20), (42, 36), (72, 56))
   var game = Game.new(), frame = Frame.new(size)
-  for _ in 0..120 * ticks_per_second { game.tick() }
+  run(edit game, 120)
   game.pedals.tap_brakes()
   while game.road.cars[1..].all(car => palette.of_speed(car.speed) != palette.red) { game.tick() }
-  for _ in 0..20 * ticks_per_second { game.tick() }
+  run(edit game, 20)
 
   draw(edit frame, game.history)
   (_, row) = marks(frame).first_where(mark => mark.0 == "-20s") else panic("no mark")

@@ -4,6 +4,7 @@ import random
 import system { FakeDisk, FakeEnv, FakeLog }
 import extra/tui { Frame }
 import ./challenge { seconds_text, tenths_text }
+import ./games { is_same, run, set_pace }
 import ./units { to_kmh }
 import ./wins
 
@@ -123,17 +124,10 @@ fn Player.play(edit self, edit model: Game, action: Action, key: Str, ticks: Int
   @wait(tick_time * ticks)
 }
 
-fn is_same(game: Game, other: Game) -> Bool {
-  (game.road, game.pedals, game.is_paused, game.history)
-      == (other.road, other.pedals, other.is_paused, other.history)
-    and (game.judge.verdict, game.judge.jam_ticks, game.judge.smooth_ticks)
-      == (other.judge.verdict, other.judge.jam_ticks, other.judge.smooth_ticks)
-}
-
 test "each key does its one job, in a jam or out of one, paused or not" {
   var model = Game.new()
   if each(false, true) { model.pedals.tap_brakes() }
-  for _ in 0..100 { model.tick() }
+  run(edit model, 5)
   model.is_paused = each(false, true)
 
   var player = Player { app: App { game: model } }
@@ -203,7 +197,7 @@ test "at any size, the screen says full just when + would add nothing" (
 ) {
   var player = Player { session: ui.Session.new((columns, rows)) }
   player.app.game.pedals.tap_brakes()
-  for _ in 0..seconds * units.ticks_per_second { player.app.game.tick() }
+  run(edit player.app.game, seconds)
   loop {
     count = player.app.game.road.cars.size
     says_full = player.sees("{count} (full)")
@@ -240,7 +234,7 @@ test "the ring and its tag never cover a reading, even where the dashboard only 
 
   var player = Player { session: ui.Session.new(size) }
   player.app.game.pedals.tap_brakes()
-  for _ in 0..60 { player.app.game.tick() }
+  run(edit player.app.game, 3)
 
   // A lap and a half, in steps of about three meters.
   for _ in 0..250 {
