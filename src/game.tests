@@ -3,6 +3,7 @@ import ./coach
 import ./games { after_a_tap, jam_of, run, running, set_cars, set_pace }
 import ./road { car_length, ring_length }
 import ./units { meter, to_kmh }
+import ./wins { Drive, Paces, after_paces }
 
 test "a patient pace clears the jam within two minutes" {
   var game = jam_of(22)
@@ -255,21 +256,14 @@ test "a challenge starts paused, where free play would be a minute after adding 
   expect (to_kmh(game.road.your_car().speed), game.road.ahead_of(0).gap / meter) == (kmh, gap)
 }
 
-// Sets each pace at its second, and drives on to the end.
-fn drive(challenge: Challenge, paces: [(Int, Int)]) -> Game {
-  var game = running(challenge), now = 0
-  for (kmh, second) in paces {
-    run(edit game, second - now)
-    set_pace(edit game, kmh)
-    now = second
-  }
-
-  run(edit game, 180 - now)
+fn driven_to_the_end(challenge: Challenge, paces: Paces) -> Game {
+  var game = after_paces(challenge, paces)
+  run(edit game, 180)
   game
 }
 
-fn ending(challenge: Challenge, paces: [(Int, Int)]) -> Text {
-  game = drive(challenge, paces)
+fn ending(challenge: Challenge, paces: Paces) -> Text {
+  game = driven_to_the_end(challenge, paces)
   some(attempt) = game.attempt else panic("it's a challenge")
   expect game.has_ended()
   medal = attempt.win().map(win => challenge.medal(win.time).name) else "nothing"
@@ -278,17 +272,24 @@ fn ending(challenge: Challenge, paces: [(Int, Int)]) -> Text {
 
 expect ending(:one, []) == "nothing at 1800"
 expect ending(:one, [(30, 0)]) == "nothing at 1800"
-expect ending(:one, [(26, 0), (48, 20)]) == "silver at 670"
-expect ending(:one, [(26, 0), (48, 40)]) == "bronze at 869"
-expect ending(:one, [(12, 0), (40, 8), (50, 14)]) == "gold at 420"
-expect ending(:two, [(16, 0), (44, 20)]) == "gold at 513"
 expect ending(:three, [(10, 0), (14, 19), (42, 23)]) == "gold at 554"
 expect ending(:four, [(20, 0), (36, 40)]) == "gold at 874"
 expect ending(:five, [(16, 0), (32, 50)]) == "gold at 993"
 expect ending(:five, [(16, 0), (32, 20)]) == "nothing at 1800"
 
+test "each of the drives that the tests share wins its medal, in its time" {
+  (drive, medal) = each(
+    (Drive.gold, "gold"),
+    (Drive.silver, "silver"),
+    (Drive.bronze, "bronze"),
+    (Drive.second, "gold"),
+  )
+
+  expect ending(drive.challenge, drive.paces) == "{medal} at {drive.tenths}"
+}
+
 test "the road stops at a win, or when time is up" {
-  var game = drive(:one, [(26, 0), (each(26, 48), 20)])
+  var game = driven_to_the_end(:one, each(Drive.silver.paces, [(26, 0)]))
   cars = copy game.road.cars
   run(edit game, 1)
   expect game.road.cars == cars

@@ -1,6 +1,6 @@
 import system { FakeDisk, FakeEnv, FakeLog }
 import tasks
-import ./wins { fast, listed, opened, second, slow }
+import ./wins { gold_win, listed, opened, second_win, silver_win }
 
 with Env = FakeEnv { vars: Map.of_pairs([("HOME", "/home/ann")]) },
   Fs, Disk, FileInfo, FileControl = FakeDisk.new(),
@@ -23,10 +23,10 @@ fn Records.previous_at(edit self, win: Win) -> WinningTime? {
 test "a win is there for the next game, and only a faster one replaces it" {
   var records = opened()
   expect Fs.files.size == 0 and not io.exists("/home/ann/.local")
-  expect records.previous_at(slow) is none and listed(opened()) == [670, 0, 0, 0, 0]
-  expect records.previous_at(slow) == 670
-    and records.previous_at(fast) == 670
-    and records.previous_at(slow) == 420
+  expect records.previous_at(silver_win) is none and listed(opened()) == [670, 0, 0, 0, 0]
+  expect records.previous_at(silver_win) == 670
+    and records.previous_at(gold_win) == 670
+    and records.previous_at(silver_win) == 420
   expect records.trouble is none and opened().trouble is none
   expect io.read_text(path) == "\{\"tenths\":[420,null,null,null,null]}\n"
 }
@@ -36,19 +36,19 @@ test "XDG_STATE_HOME comes before HOME, unless it's empty or relative" {
     each(("/state", "/state"), ("", "/home/ann/.local/state"), ("a", "/home/ann/.local/state"))
   Env.vars["XDG_STATE_HOME"] = state
   var records = opened()
-  records.add(fast)
+  records.add(gold_win)
   expect Fs.files.keys() == ["{used}/ringroad/best-times.json"]
 }
 
 test "a game that was opened earlier doesn't write over another's time" {
   var one = opened(), other = opened()
-  one.add(fast)
-  expect other.previous_at(slow) == 420 and other.previous_at(second) is none
+  one.add(gold_win)
+  expect other.previous_at(silver_win) == 420 and other.previous_at(second_win) is none
   expect listed(opened()) == [420, 513, 0, 0, 0]
 }
 
 test "games that save at the same moment keep every best time" {
-  troubles = tasks.map([slow, second, fast, slow], win => {
+  troubles = tasks.map([silver_win, second_win, gold_win, silver_win], win => {
     var records = Records.new()
     records.add(win)
     records.trouble
@@ -59,16 +59,16 @@ test "games that save at the same moment keep every best time" {
 
 test "a save that's cut off at any point loses no earlier time" {
   var records = opened()
-  records.add(slow)
-  records.add(second)
+  records.add(silver_win)
+  records.add(second_win)
   Disk.power_loss_after = each(0..12)
-  records.add(fast)
+  records.add(gold_win)
   Disk.restart(each(0..10))
 
   var next = opened()
   first = if records.trouble is none { [420, 420] } else { [420, 670] }
   expect next.trouble is none and first.any(time => listed(next) == [time, 513, 0, 0, 0])
-  next.add(fast)
+  next.add(gold_win)
   expect next.trouble is none and listed(opened()) == [420, 513, 0, 0, 0]
 }
 
@@ -90,32 +90,32 @@ test "what can't be read is left untouched, and the win still counts in this gam
 
   put(junk)
   var records = opened()
-  expect records.trouble == :unreadable and records.previous_at(slow) is none
+  expect records.trouble == :unreadable and records.previous_at(silver_win) is none
   expect records.trouble == :unreadable and listed(records) == [670, 0, 0, 0, 0]
   expect io.read_text(path) == junk and Fs.files.size == 1
 }
 
 test "a win that can't be written is compared with the file, and saved with the next that can be" {
   var first = opened(), records = opened()
-  first.add(slow)
+  first.add(silver_win)
   room = replace(edit Fs.free_bytes, 0)
-  expect records.previous_at(fast) == 670 and records.trouble == :unsaved
+  expect records.previous_at(gold_win) == 670 and records.trouble == :unsaved
   records.refresh()
   expect records.trouble == :unsaved and listed(opened()) == [670, 0, 0, 0, 0]
 
   Fs.free_bytes = room
-  expect records.previous_at(second) is none and records.trouble is none
+  expect records.previous_at(second_win) is none and records.trouble is none
   expect listed(opened()) == [420, 513, 0, 0, 0]
 }
 
 test "trying again keeps the times that other games are saving at the same moment" {
   put("junk")
   var records = opened()
-  records.add(slow)
+  records.add(silver_win)
   io.remove(path)
   _ = tasks.map_index(3, index => {
     var game = if index == 0 { copy records } else { Records.new() }
-    if index == 0 { game.finish() } else { game.add(second) }
+    if index == 0 { game.finish() } else { game.add(second_win) }
     expect game.trouble is none
   })
 
@@ -124,9 +124,9 @@ test "trying again keeps the times that other games are saving at the same momen
 
 test "with no unsaved best, opening the list and quitting don't try to write" {
   var records = opened()
-  records.add(fast)
+  records.add(gold_win)
   put("junk")
-  records.add(slow)
+  records.add(silver_win)
   if each(false, true) { io.remove(path) } else { put(`{"tenths":[900,null,null,null,null]}`) }
   changes = Fs.changes_tried
   records.refresh()
@@ -137,5 +137,7 @@ test "with no unsaved best, opening the list and quitting don't try to write" {
 test "with no home, nothing is written anywhere" {
   Env.vars.clear()
   var records = opened()
-  expect records.previous_at(fast) is none and records.trouble == :unreadable and Fs.files.size == 0
+  expect records.previous_at(gold_win) is none
+    and records.trouble == :unreadable
+    and Fs.files.size == 0
 }

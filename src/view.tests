@@ -6,7 +6,7 @@ import extra/tui { Frame }
 import ./challenge { seconds_text, tenths_text }
 import ./games { is_same, run, set_pace }
 import ./units { to_kmh }
-import ./wins
+import ./wins { Drive, Paces }
 
 with Env = FakeEnv { vars: Map.of_pairs([("XDG_STATE_HOME", "/state")]) },
   Fs, Disk, FileInfo, FileControl = FakeDisk.new(),
@@ -287,7 +287,7 @@ test "a challenge and its result offer u too" {
   var player = player_at((72, 24), "c1")
   expect player.sees_line("space brake ↑↓ pace p pause u undo r restart c challenge q quit")
   player.session.resize(each((72, 24), (40, 12)))
-  player.drive("", each(gold_drive[..], [(50, 0)][..]))
+  player.drive("", each(Drive.gold.paces, [(50, 0)]))
   expect player.sees_line("u undo r try again c challenges q quit")
 }
 
@@ -413,48 +413,41 @@ fn Player.skip(edit self, time: Duration) {
   for _ in 0..time.ms() / tick_time.ms() { @app.past.tick(edit @app.game) }
 }
 
-// Starts a challenge, sets each pace at its second on the clock, and drives to the end.
-fn Player.drive(edit self, start: Str, paces: [(Int, Int)]) {
-  @press(start)
-  var now = 0
+// Presses the keys, sets each pace at its second on the challenge's clock, and drives to the end.
+fn Player.drive(edit self, keys: Str, paces: Paces) {
+  @press(keys)
   for (kmh, second) in paces {
-    @skip(1s * (second - now))
+    @skip(1s * second - tick_time * @attempt().ticks)
     @set_pace(kmh)
-    now = second
   }
 
   // The last few ticks go through the view.
-  while @app.game.attempt is some(now_at) and now_at.held_ticks < 195 and now_at.ticks < 3595 {
-    @skip(tick_time)
-  }
-
+  while @attempt().held_ticks < 195 and @attempt().ticks < 3595 { @skip(tick_time) }
   @wait(1s)
 }
 
-const gold_drive = [(12, 0), (40, 8), (50, 14)]
-const silver_drive = [(26, 0), (48, 20)]
-const bronze_drive = [(26, 0), (48, 40)]
+fn Player.attempt(self) -> Attempt { @app.game.attempt else panic("it's free play") }
 
 fn Player.sees_all(edit self, lines: [Str]) -> Bool { lines.all(words => @sees_line(words)) }
 
 test "a win shows its time, its medal, your previous best and what the next medal takes" {
   size = each((80, 24), (40, 12))
   var player = player_at(size, "")
-  player.drive("c1", silver_drive)
+  player.drive("c1", Drive.silver.paces)
   expect player.sees("YOU WIN 1:07.0")
   expect player.sees("Silver in 1:07.0") and player.sees("Gold takes 0:55.")
   expect player.sees_all(["Previous best: none", "A new best!"])
-  player.drive("r", silver_drive)
+  player.drive("r", Drive.silver.paces)
   expect player.sees_all(["Silver in 1:07.0", "Previous best: 1:07.0", "A tie doesn't beat it."])
   expect not player.sees("new best")
-  player.drive("r", bronze_drive)
+  player.drive("r", Drive.bronze.paces)
   expect player.sees_all(["Previous best: 1:07.0", "You didn't beat it."])
   expect player.sees("Bronze in 1:26.9") and player.sees("Silver takes 1:25.")
 
   var later = player_at(size, "c")
   expect later.sees_all(["0:55 1:07.0 silver", "1:00 - -", "1:15 - -", "1:30 - -", "1:45 - -"])
 
-  player.drive("r", gold_drive)
+  player.drive("r", Drive.gold.paces)
   expect player.sees("Gold in 0:42.0") and not player.sees("takes")
   expect player.sees_all(["Previous best: 1:07.0", "A new best!"]) and not player.sees("saved")
 }
@@ -501,7 +494,7 @@ test "a win in the last ten seconds is never called too late" {
 
 test "the result stays until u, r, c or q" {
   var player = after_pressing("")
-  player.drive("c1", gold_drive)
+  player.drive("c1", Drive.gold.paces)
   (screen, game) = (player.frame().text(), player.app.game)
   expect player.sees_line("u undo r try again c challenges q quit")
   for keys in [" ", up, down, "+", "-", "p", "0", "2", "\r", "cc"] {
@@ -516,10 +509,10 @@ test "the result stays until u, r, c or q" {
 
 test "each game takes account of the others' wins" {
   var first = after_pressing(""), second = after_pressing("cc"), watcher = after_pressing("cc")
-  first.drive("c1", gold_drive)
-  second.drive("c1", silver_drive)
+  first.drive("c1", Drive.gold.paces)
+  second.drive("c1", Drive.silver.paces)
   expect second.sees_all(["Silver in 1:07.0", "Previous best: 0:42.0", "You didn't beat it."])
-  second.drive("c2", [(16, 0), (44, 20)])
+  second.drive("c2", Drive.second.paces)
   expect second.sees_all(["Gold in 0:51.3", "A new best!"])
   watcher.press("c")
   expect watcher.sees_all(["0:55 0:42.0 gold", "1:00 0:51.3 gold"])
@@ -530,7 +523,7 @@ test "with junk for saved times, a win is shown, and said not to be saved" {
   io.save("/state/ringroad/best-times.json", "junk")
   var player = player_at(each((80, 24), (40, 12)), "c")
   expect player.sees("Your best times can't be read.")
-  player.drive("1", silver_drive)
+  player.drive("1", Drive.silver.paces)
   expect player.sees_all(["Silver in 1:07.0", "Previous best: unknown", "Gold takes 0:55."])
   expect player.sees_all(["This win wasn't saved.", "Your best times can't be read."])
   expect not player.sees("new best") and io.read_text("/state/ringroad/best-times.json") == "junk"
@@ -539,7 +532,7 @@ test "with junk for saved times, a win is shown, and said not to be saved" {
 test "if the times can't be written, a win is shown, and said not to be saved" {
   Fs.free_bytes = 0
   var player = player_at(each((80, 24), (50, 18), (40, 12)), "")
-  player.drive("c1", silver_drive)
+  player.drive("c1", Drive.silver.paces)
   expect player.sees_all(["YOU WIN", "goal 47", "Silver in 1:07.0", "A new best!", "r try again"])
   expect player.sees_all(["This win wasn't saved.", "Your best times can't be written."])
   player.press("c")
@@ -564,7 +557,7 @@ fn move_file_away() { io.rename(times_file, "/state/ringroad/moved.json") }
 // Wins challenge 1 in 1:07.0.
 fn after_winning() -> Player {
   var player = after_pressing("")
-  player.drive("c1", silver_drive)
+  player.drive("c1", Drive.silver.paces)
   player
 }
 
@@ -655,20 +648,6 @@ type Happening =
   | free_disk
 
 type Happenings = List<Happening> where it.size <= 16
-
-table Drive | challenge: Challenge | tenths: Int {
-  gold      | :one                 | 420
-  silver    | :one                 | 670
-  bronze    | :one                 | 869
-  second    | :two                 | 513
-}
-
-table paces_of(drive: Drive) -> List<(Int, Int)> {
-  :gold   => gold_drive
-  :silver => silver_drive
-  :bronze => bronze_drive
-  :second => [(16, 0), (44, 20)]
-}
 
 // Only the last tick goes through the view.
 fn Player.win_from(edit self, one_tick_short: Game) {
@@ -783,7 +762,7 @@ fn Player.remarks(edit self) -> List<Text> {
 }
 
 fn expect_as_model(happenings: [Happening]) {
-  games = Drive.all.map(drive => wins.one_tick_short(drive.challenge, paces_of(drive)))
+  games = Drive.all.map(drive => drive.one_tick_short())
   var player = player_at((40, 12), "p"), model = Saving {}
   for happening in happenings + [Happening.open_list] {
     match happening {
@@ -1026,7 +1005,7 @@ test "in the list, u does nothing, and the list leaves as much to take back" {
 test "a win after u has the time that its keys give without u, and is saved" {
   var player = sped_up_too_soon(3s)
   player.press("u")
-  player.drive("p", [(32, 32)])  // That's at 0:50, since the clock is at 0:18.
+  player.drive("p", [(32, 50)])
   expect player.sees_all(["Gold in 1:39.3", "A new best!"])
   var later = after_pressing("c")
   expect later.sees_line("1:45 1:39.3 gold")
@@ -1034,7 +1013,7 @@ test "a win after u has the time that its keys give without u, and is saved" {
 
 test "u takes away a win's result and its held seconds, but not its best time" {
   var player = after_pressing("")
-  player.drive("c1", gold_drive)
+  player.drive("c1", Drive.gold.paces)
   player.press("u")
   expect player.sees_all(["0:37.0 PAUSED", "held 5.0 of 10 s"]) and not player.sees("Gold in")
   player.press("p")
@@ -1042,7 +1021,7 @@ test "u takes away a win's result and its held seconds, but not its best time" {
   expect player.sees_all(["Gold in 0:42.0", "Previous best: 0:42.0", "A tie doesn't beat it."])
 
   player.press("u")
-  player.drive("{down.repeat(3)}p", [(48, 5)])
+  player.drive("{down.repeat(3)}p", [(48, 42)])
   expect player.sees_all(["Previous best: 0:42.0", "You didn't beat it."])
   var later = after_pressing("c")
   expect later.sees_line("0:55 0:42.0 gold")
@@ -1110,7 +1089,7 @@ test "a cleared jam is green even when it's too late to win, and time being up i
 test "a win that's slower than a saved best isn't an unsaved best, though the file has gone" {
   var player = after_winning()
   put_in_file("junk")
-  player.drive("r", bronze_drive)
+  player.drive("r", Drive.bronze.paces)
   result = player.picture()
   expect player.sees("Bronze in 1:26.9")
   expect player.remarks()

@@ -1,36 +1,48 @@
-// Helpers for the tests of saved times.
+// The winning drives that the tests share, and helpers for the tests of saved times.
 import ./attempt { Win }
 import ./challenge { Challenge }
 import ./game { Game }
+import ./games { run, running, set_pace }
 import ./records { Records }
 
-// Sets each pace at its second on the clock, and stops just before the win.
-pub fn one_tick_short(challenge: Challenge, paces: [(Int, Int)]) -> Game {
-  var game = Game.start(challenge)
-  game.is_paused = false
-  while game.attempt is some(attempt) and not attempt.has_ended() and attempt.held_ticks < 199 {
-    for (kmh, seconds) in paces {
-      if attempt.ticks != seconds * 20 { continue }
-      while game.pedals.pace_kmh > kmh { game.pedals.slow_down() }
-      while game.pedals.pace_kmh < kmh { game.pedals.speed_up() }
-    }
+// Each pace in km/h, and the second on the challenge's clock at which it's set.
+pub type Paces = List<(Int, Int)>
 
-    game.tick()
+pub table Drive | challenge: Challenge | tenths: Int | paces: Paces {
+  gold          | :one                 | 420         | [(12, 0), (40, 8), (50, 14)]
+  silver        | :one                 | 670         | [(26, 0), (48, 20)]
+  bronze        | :one                 | 869         | [(26, 0), (48, 40)]
+  second        | :two                 | 513         | [(16, 0), (44, 20)]
+}
+
+// Drives from the start, and stops once the last pace is set.
+pub fn after_paces(challenge: Challenge, paces: Paces) -> Game {
+  var game = running(challenge), now = 0
+  for (kmh, second) in paces {
+    run(edit game, second - now)
+    set_pace(edit game, kmh)
+    now = second
   }
 
   game
 }
 
+pub fn Drive.one_tick_short(self) -> Game {
+  var game = after_paces(@challenge, @paces)
+  while game.is_running() and game.attempt?.held_ticks != 199 { game.tick() }
+  game
+}
+
 // Only driving makes a win.
-fn drive(challenge: Challenge, paces: [(Int, Int)]) -> Win {
-  var game = one_tick_short(challenge, paces)
+fn Drive.win(self) -> Win {
+  var game = @one_tick_short()
   game.tick()
   game.attempt?.win() else panic("it didn't win")
 }
 
-pub const fast = drive(:one, [(12, 0), (40, 8), (50, 14)])  // 0:42.0
-pub const slow = drive(:one, [(26, 0), (48, 20)])           // 1:07.0
-pub const second = drive(:two, [(16, 0), (44, 20)])         // 0:51.3
+pub const gold_win = Drive.gold.win()
+pub const silver_win = Drive.silver.win()
+pub const second_win = Drive.second.win()
 
 pub fn listed(records: Records) -> List<Int> { Challenge.all.map(it => records.best.of(it) else 0) }
 
