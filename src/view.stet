@@ -26,7 +26,7 @@ table Notice    | words: Str {
 const notice_time = 3s
 
 pub type App {
-  game: Game = Game.new(),
+  pub readonly game: Game = Game.new(),
   past: Past = Past.new(),
   // Whether the list of challenges is open.
   is_choosing: Bool = false,

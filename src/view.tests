@@ -1,10 +1,10 @@
-// A Session runs the view with no terminal.
 import io
 import random
 import system { FakeDisk, FakeEnv, FakeLog }
 import extra/tui { Frame }
 import ./challenge { seconds_text, tenths_text }
-import ./games { is_same, run, set_pace }
+import ./games { after_a_tap, is_same, run }
+import ./player { Player, after_pressing, down, player_at, player_in, up }
 import ./units { to_kmh }
 import ./wins { Drive, Paces }
 
@@ -12,34 +12,10 @@ with Env = FakeEnv { vars: Map.of_pairs([("XDG_STATE_HOME", "/state")]) },
   Fs, Disk, FileInfo, FileControl = FakeDisk.new(),
   Log = FakeLog.new()
 
-const up = "\x1b[A"
-const down = "\x1b[B"
+// These two let other modules' tests take shortcuts that no key does.
+pub fn put_game(edit app: App, take game: Game) { app.begin(game) }
 
-type Player { app: App = App.new(), session: ui.Session = ui.Session.new((80, 24)) }
-
-fn Player.frame(edit self) -> Frame {
-  @session.render((edit provider) => with ui.View = edit provider { show(edit @app) })
-}
-
-fn Player.sees(edit self, text: Str) -> Bool { @frame().text().contains(text) }
-
-fn Player.press(edit self, keys: Str) {
-  @session.send_keys(keys)
-  _ = @frame()
-}
-
-fn Player.wait(edit self, time: Duration) {
-  for _ in 0..time.ms() / tick_time.ms() {
-    @session.advance(tick_time)
-    _ = @frame()
-  }
-}
-
-fn after_pressing(keys: Str) -> Player {
-  var player = Player {}
-  player.press(keys)
-  player
-}
+pub fn tick_unseen(edit app: App) { app.past.tick(edit app.game) }
 
 test "the game runs in real time" {
   var player = after_pressing("")
@@ -130,7 +106,7 @@ test "each key does its one job, in a jam or out of one, paused or not" {
   run(edit model, 5)
   model.is_paused = each(false, true)
 
-  var player = Player { app: App { game: model } }
+  var player = player_in(model)
   action = each(Action.all)
   player.play(edit model, action, each(keys_for(action)), 3)
   expect is_same(player.app.game, model)
@@ -181,8 +157,7 @@ test "the screen says when the game is paused, and when the road is full" {
 }
 
 test "a small screen says that the road is full too" {
-  var player = Player { session: ui.Session.new((72, 22)) }
-  player.press("+".repeat(30))
+  var player = player_at((72, 22), "+".repeat(30))
   expect player.sees("cars 44 (full)")
 }
 
@@ -195,9 +170,7 @@ test "at any size, the screen says full just when + would add nothing" (
   rows: Rows,
   seconds: Seconds,
 ) {
-  var player = Player { session: ui.Session.new((columns, rows)) }
-  player.app.game.pedals.tap_brakes()
-  run(edit player.app.game, seconds)
+  var player = player_in(after_a_tap(seconds), (columns, rows))
   loop {
     count = player.app.game.road.cars.size
     says_full = player.sees("{count} (full)")
@@ -232,13 +205,11 @@ test "the ring and its tag never cover a reading, even where the dashboard only 
     ((80, 24), true),
   )
 
-  var player = Player { session: ui.Session.new(size) }
-  player.app.game.pedals.tap_brakes()
-  run(edit player.app.game, 3)
+  var player = player_in(after_a_tap(3), size)
 
   // A lap and a half, in steps of about three meters.
   for _ in 0..250 {
-    for _ in 0..5 { player.app.game.tick() }
+    player.skip(tick_time * 5)
     var alone = Frame.new((40, 19))
     dashboard.draw(edit alone, player.app.game)
     screen = player.frame().text()
@@ -264,22 +235,12 @@ test "the headline turns from green through amber to red" {
   (time, color) = each((0s, palette.green), (1s, palette.amber), (5s, palette.red))
   var player = after_pressing(" ")
   player.wait(time)
-  expect player.frame().runs()[0][0].style.color == color
-}
-
-fn Player.sees_line(edit self, words: Str) -> Bool {
-  @frame().text().lines().any(line => line.words().list().join(" ").contains(words))
-}
-
-fn player_at(size: (Int, Int), keys: Str) -> Player {
-  var player = Player { session: ui.Session.new(size) }
-  player.press(keys)
-  player
+  expect player.headline_color() == color
 }
 
 test "the line of keys offers u and c, and is one line from 72 columns" {
   var player = player_at((each(72..=90), 24), "")
-  last = player.frame().text().lines()[23].words().list().join(" ")
+  last = player.lines()[23]
   expect last == "space brake ↑↓ pace +- cars p pause u undo r restart c challenge q quit"
 }
 
@@ -387,13 +348,6 @@ test "the notice doesn't follow you into the list or another game" {
   expect not after_pressing("c1+{each("c", "r", "c0", "c0+")}").sees("fixed")
 }
 
-// Sets the pace in a pause, and goes on.
-fn Player.set_pace(edit self, kmh: Int) {
-  if not @app.game.is_paused { @press("p") }
-  steps = (kmh - @app.game.pedals.pace_kmh) / 2
-  @press("{(if steps > 0 { up } else { down }).repeat(steps.abs())}p")
-}
-
 test "a challenge always shows its goal, and how much of the ten seconds has been held" {
   var player = player_at((each(40, 44, 45, 69, 70, 80), each(12, 24)), "c1")
   expect player.sees_line("goal 47 km/h held 0.0 of 10 s")
@@ -402,33 +356,11 @@ test "a challenge always shows its goal, and how much of the ten seconds has bee
   player.set_pace(48)
   player.skip(42s)
   expect player.sees_line("goal 47 km/h held 5.0 of 10 s")
-  expect not player.frame().text().lines()[1].contains("…")
+  expect not player.lines()[1].contains("…")
   player.press(" ")
   player.wait(1s)
   expect player.sees_line("goal 47 km/h held 0.0 of 10 s")
 }
-
-// Lets time go by without drawing it, which is much quicker.
-fn Player.skip(edit self, time: Duration) {
-  for _ in 0..time.ms() / tick_time.ms() { @app.past.tick(edit @app.game) }
-}
-
-// Presses the keys, sets each pace at its second on the challenge's clock, and drives to the end.
-fn Player.drive(edit self, keys: Str, paces: Paces) {
-  @press(keys)
-  for (kmh, second) in paces {
-    @skip(1s * second - tick_time * @attempt().ticks)
-    @set_pace(kmh)
-  }
-
-  // The last few ticks go through the view.
-  while @attempt().held_ticks < 195 and @attempt().ticks < 3595 { @skip(tick_time) }
-  @wait(1s)
-}
-
-fn Player.attempt(self) -> Attempt { @app.game.attempt else panic("it's free play") }
-
-fn Player.sees_all(edit self, lines: [Str]) -> Bool { lines.all(words => @sees_line(words)) }
 
 test "a win shows its time, its medal, your previous best and what the next medal takes" {
   size = each((80, 24), (40, 12))
@@ -461,8 +393,6 @@ test "time is up at three minutes, whether or not the jam was cleared, and nothi
 }
 
 const too_late = "Too late to win. Press u or r."
-
-fn Player.top_line(edit self) -> Text { @frame().text().lines()[0].words().list().join(" ") }
 
 test "with under ten seconds left and none held, the top line says it's too late, paused or not" {
   var player = after_pressing("c1p")
@@ -561,8 +491,6 @@ fn after_winning() -> Player {
   player
 }
 
-fn Player.sees_warning(edit self) -> Bool { @sees("wasn't saved") or @sees("Your best times") }
-
 test "once a bad file is moved away, opening the list saves the win" {
   put_in_file("junk")
   var player = after_winning()
@@ -651,7 +579,7 @@ type Happenings = List<Happening> where it.size <= 16
 
 // Only the last tick goes through the view.
 fn Player.win_from(edit self, one_tick_short: Game) {
-  @app.begin(one_tick_short)
+  put_game(edit @app, one_tick_short)
   @press("")
   @wait(tick_time)
 }
@@ -751,16 +679,6 @@ fn Saving.expect_list(self, edit player: Player) {
   expect player.remarks() == @troubles()
 }
 
-// All that the screen says about best times, in order.
-fn Player.remarks(edit self) -> List<Text> {
-  @frame()
-    .text()
-    .split_text("│")
-    .list()
-    .flat_map(part => part.lines().map(line => Text(line.trim())))
-    .filter(part => ["best", "beat", "saved"].any(word => part.contains(word)))
-}
-
 fn expect_as_model(happenings: [Happening]) {
   games = Drive.all.map(drive => drive.one_tick_short())
   var player = player_at((40, 12), "p"), model = Saving {}
@@ -833,9 +751,6 @@ fn free_play_at(time: Duration) -> Player {
   player.go_on(time)
   player
 }
-
-// The whole screen, with its colors.
-fn Player.picture(edit self) -> List<List<Run>> { @frame().runs() }
 
 test "u takes back a tap of the brakes, and leaves no sign of its jam" {
   var player = free_play_at(8s)
@@ -1033,7 +948,7 @@ test "the goal's line gains its bar at 45 columns, and the gold time at 70" {
     each((44, ""), (45, " {bar}"), (69, " {bar}"), (70, " {bar} challenge 3, gold 1:15"))
 
   var player = player_at((columns, 24), "c3")
-  expect player.line(1) == "goal 39 km/h held 0.0 of 10 s{rest}"
+  expect player.lines()[1] == "goal 39 km/h held 0.0 of 10 s{rest}"
 }
 
 test "the list explains the challenges from 56 by 17, and below that still has all five" {
@@ -1102,20 +1017,4 @@ test "a win that's slower than a saved best isn't an unsaved best, though the fi
   expect player.picture() == result
   player.press("q")
   expect player.session.has_quit() and file_contents() is none
-}
-
-fn Player.line(edit self, row: Size) -> Text {
-  @frame().text().lines()[row].words().list().join(" ")
-}
-
-fn Player.headline_color(edit self) -> Color { @picture()[0][0].style.color }
-
-// Waits until the screen has these words, which has to be within a minute.
-fn Player.wait_for(edit self, words: Str) {
-  for _ in 0..60 * units.ticks_per_second {
-    if @sees(words) { return }
-    @session.advance(tick_time)
-  }
-
-  expect @sees(words)
 }
