@@ -1,10 +1,11 @@
 // These tests run the real main on a fake terminal. Time is simulated, so waiting takes no time.
 import sockets { FakeSignals }
-import system { FakeDisk, FakeEnv, FakeLog, FakeStdin, FakeStdout }
+import system { FakeDisk, FakeLog, FakeStdin, FakeStdout }
 import tasks
 import unix { FakeTerminal }
+import ./times_file { env_with_home, file_contents, move_file_away, put_in_file }
 
-with Env = FakeEnv.new(),
+with Env = env_with_home(),
   Fs, Disk, FileInfo, FileControl = FakeDisk.new(),
   Log = FakeLog.new(),
   Signals = FakeSignals.new(),
@@ -28,12 +29,10 @@ test "Ctrl-C isn't a success" {
 }
 
 test "q saves a win once a bad file is moved away, but Ctrl-C doesn't" {
+  set_time_limit(120s)
   (key, exit_code, is_saved) = each(("q", 0, true), ("\x03", 130, false))
   run_as_written()
-  Env.vars["XDG_STATE_HOME"] = "/state"
-  file: Path = "/state/ringroad/best-times.json"
-  io.make_private_folders("/state/ringroad")
-  io.save(file, "junk")
+  put_in_file("junk")
 
   Stdin.after(1s, "c1{"s".repeat(12)}p")
   Stdin.after(21s, "w".repeat(11))
@@ -43,11 +42,11 @@ test "q saves a win once a bad file is moved away, but Ctrl-C doesn't" {
     () => {
       _ = tasks.sleep(70s)
       expect Stdout.out.contains("This win wasn't saved.")
-      io.rename(file, "/state/ringroad/moved.json")
+      move_file_away()
     },
   )
 
-  expect code == exit_code and io.exists(file) == is_saved
+  expect code == exit_code and (file_contents() is not none) == is_saved
 }
 
 test "the terminal is put back after SIGTERM" {

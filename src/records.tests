@@ -1,18 +1,9 @@
-import system { FakeDisk, FakeEnv, FakeLog }
+import system { FakeDisk, FakeLog }
 import tasks
+import ./times_file { env_with_home, file_contents, home, put_in_file, remove_file }
 import ./wins { gold_win, listed, opened, second_win, silver_win }
 
-with Env = FakeEnv { vars: Map.of_pairs([("HOME", "/home/ann")]) },
-  Fs, Disk, FileInfo, FileControl = FakeDisk.new(),
-  Log = FakeLog.new()
-
-const place: Path = "/home/ann/.local/state/ringroad"
-const path: Path = "/home/ann/.local/state/ringroad/best-times.json"
-
-fn put(contents: Str) {
-  io.make_private_folders(place)
-  io.save(path, contents)
-}
+with Env = env_with_home(), Fs, Disk, FileInfo, FileControl = FakeDisk.new(), Log = FakeLog.new()
 
 // Adds the win, and returns the best time that it was up against.
 fn Records.previous_at(edit self, win: Win) -> WinningTime? {
@@ -22,13 +13,13 @@ fn Records.previous_at(edit self, win: Win) -> WinningTime? {
 
 test "a win is there for the next game, and only a faster one replaces it" {
   var records = opened()
-  expect Fs.files.size == 0 and not io.exists("/home/ann/.local")
+  expect Fs.files.size == 0 and not io.exists(home)
   expect records.previous_at(silver_win) is none and listed(opened()) == [670, 0, 0, 0, 0]
   expect records.previous_at(silver_win) == 670
     and records.previous_at(gold_win) == 670
     and records.previous_at(silver_win) == 420
   expect records.trouble is none and opened().trouble is none
-  expect io.read_text(path) == "\{\"tenths\":[420,null,null,null,null]}\n"
+  expect file_contents() == "\{\"tenths\":[420,null,null,null,null]}\n"
 }
 
 test "XDG_STATE_HOME comes before HOME, unless it's empty or relative" {
@@ -88,11 +79,11 @@ test "what can't be read is left untouched, and the win still counts in this gam
     " ".repeat(5000),
   )
 
-  put(junk)
+  put_in_file(junk)
   var records = opened()
   expect records.trouble == :unreadable and records.previous_at(silver_win) is none
   expect records.trouble == :unreadable and listed(records) == [670, 0, 0, 0, 0]
-  expect io.read_text(path) == junk and Fs.files.size == 1
+  expect file_contents() == junk and Fs.files.size == 1
 }
 
 test "a win that can't be written is compared with the file, and saved with the next that can be" {
@@ -109,10 +100,10 @@ test "a win that can't be written is compared with the file, and saved with the 
 }
 
 test "trying again keeps the times that other games are saving at the same moment" {
-  put("junk")
+  put_in_file("junk")
   var records = opened()
   records.add(silver_win)
-  io.remove(path)
+  remove_file()
   _ = tasks.map_index(3, index => {
     var game = if index == 0 { copy records } else { Records.new() }
     if index == 0 { game.finish() } else { game.add(second_win) }
@@ -125,9 +116,14 @@ test "trying again keeps the times that other games are saving at the same momen
 test "with no unsaved best, opening the list and quitting don't try to write" {
   var records = opened()
   records.add(gold_win)
-  put("junk")
+  put_in_file("junk")
   records.add(silver_win)
-  if each(false, true) { io.remove(path) } else { put(`{"tenths":[900,null,null,null,null]}`) }
+  if each(false, true) {
+    remove_file()
+  } else {
+    put_in_file(`{"tenths":[900,null,null,null,null]}`)
+  }
+
   changes = Fs.changes_tried
   records.refresh()
   records.finish()

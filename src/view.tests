@@ -5,12 +5,14 @@ import extra/tui { Frame }
 import ./challenge { seconds_text, tenths_text }
 import ./games { after_a_tap, is_same, run }
 import ./player { Player, after_pressing, down, player_at, player_in, up }
+import ./times_file {
+  cant_read, cant_write, env_with_home, file_contents, home, move_file_away, put_in_file,
+  remove_file,
+}
 import ./units { to_kmh }
-import ./wins { Drive, Paces }
+import ./wins { Drive }
 
-with Env = FakeEnv { vars: Map.of_pairs([("XDG_STATE_HOME", "/state")]) },
-  Fs, Disk, FileInfo, FileControl = FakeDisk.new(),
-  Log = FakeLog.new()
+with Env = env_with_home(), Fs, Disk, FileInfo, FileControl = FakeDisk.new(), Log = FakeLog.new()
 
 // These two let other modules' tests take shortcuts that no key does.
 pub fn put_game(edit app: App, take game: Game) { app.begin(game) }
@@ -389,7 +391,7 @@ test "time is up at three minutes, whether or not the jam was cleared, and nothi
   player.drive("c1", [(each(30, 50), 0)])
   expect player.sees("TIME IS UP 3:00.0") and player.sees("Time is up at 3:00.0")
   player.press("cq")
-  expect not io.exists("/state")
+  expect not io.exists(home)
 }
 
 const too_late = "Too late to win. Press u or r."
@@ -449,14 +451,13 @@ test "each game takes account of the others' wins" {
 }
 
 test "with junk for saved times, a win is shown, and said not to be saved" {
-  io.make_private_folders("/state/ringroad")
-  io.save("/state/ringroad/best-times.json", "junk")
+  put_in_file("junk")
   var player = player_at(each((80, 24), (40, 12)), "c")
-  expect player.sees("Your best times can't be read.")
+  expect player.sees(cant_read)
   player.drive("1", Drive.silver.paces)
   expect player.sees_all(["Silver in 1:07.0", "Previous best: unknown", "Gold takes 0:55."])
-  expect player.sees_all(["This win wasn't saved.", "Your best times can't be read."])
-  expect not player.sees("new best") and io.read_text("/state/ringroad/best-times.json") == "junk"
+  expect player.sees_all(["This win wasn't saved.", cant_read])
+  expect not player.sees("new best") and file_contents() == "junk"
 }
 
 test "if the times can't be written, a win is shown, and said not to be saved" {
@@ -464,25 +465,10 @@ test "if the times can't be written, a win is shown, and said not to be saved" {
   var player = player_at(each((80, 24), (50, 18), (40, 12)), "")
   player.drive("c1", Drive.silver.paces)
   expect player.sees_all(["YOU WIN", "goal 47", "Silver in 1:07.0", "A new best!", "r try again"])
-  expect player.sees_all(["This win wasn't saved.", "Your best times can't be written."])
+  expect player.sees_all(["This win wasn't saved.", cant_write])
   player.press("c")
-  expect player.sees_all(["0:55 1:07.0 silver", "Your best times can't be written.", "q quit"])
+  expect player.sees_all(["0:55 1:07.0 silver", cant_write, "q quit"])
 }
-
-const times_file: Path = "/state/ringroad/best-times.json"
-const cant_read = "Your best times can't be read."
-const cant_write = "Your best times can't be written."
-
-fn put_in_file(contents: Str) {
-  io.make_private_folders("/state/ringroad")
-  io.save(times_file, contents)
-}
-
-fn file_contents() -> Text? {
-  io.read_text(times_file) catch io.Error { reason: :missing, .. } { none }
-}
-
-fn move_file_away() { io.rename(times_file, "/state/ringroad/moved.json") }
 
 // Wins challenge 1 in 1:07.0.
 fn after_winning() -> Player {
@@ -554,7 +540,8 @@ test "a win isn't called a new best once a mended file turns out to have a faste
 
 test "a saved win's result stays as it was, though the file is spoiled afterward" {
   var player = after_winning()
-  spoiled = "{io.read_text(times_file)}x"
+  saved = file_contents() else panic("it wasn't saved")
+  spoiled = "{saved}x"
   put_in_file(spoiled)
   player.press("c")
   expect player.sees(cant_read)
@@ -659,7 +646,7 @@ fn Saving.try_again(edit self) {
 // Somebody else changes the file, even on a full disk.
 fn Saving.set_file(edit self, take file: List<Drive>?) {
   room = replace(edit Fs.free_bytes, 1_000_000)
-  if text_of(file) is some(text) { put_in_file(text) } else { io.remove(times_file) }
+  if text_of(file) is some(text) { put_in_file(text) } else { remove_file() }
   Fs.free_bytes = room
   @file = file
 }
