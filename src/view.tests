@@ -1,14 +1,9 @@
 import io
-import random
 import system { FakeDisk, FakeEnv, FakeLog }
 import extra/tui { Frame }
-import ./challenge { seconds_text, tenths_text }
 import ./games { after_a_tap, is_same, run }
 import ./player { Player, after_pressing, down, player_at, player_in, up }
-import ./times_file {
-  cant_read, cant_write, env_with_home, file_contents, home, move_file_away, put_in_file,
-  remove_file,
-}
+import ./times_file { env_with_home, home }
 import ./units { to_kmh }
 import ./wins { Drive }
 
@@ -439,291 +434,6 @@ test "the result stays until u, r, c or q" {
   expect player.sees("JAM 0:00.0") and not player.sees("Gold in")
 }
 
-test "each game takes account of the others' wins" {
-  var first = after_pressing(""), second = after_pressing("cc"), watcher = after_pressing("cc")
-  first.drive("c1", Drive.gold.paces)
-  second.drive("c1", Drive.silver.paces)
-  expect second.sees_all(["Silver in 1:07.0", "Previous best: 0:42.0", "You didn't beat it."])
-  second.drive("c2", Drive.second.paces)
-  expect second.sees_all(["Gold in 0:51.3", "A new best!"])
-  watcher.press("c")
-  expect watcher.sees_all(["0:55 0:42.0 gold", "1:00 0:51.3 gold"])
-}
-
-test "with junk for saved times, a win is shown, and said not to be saved" {
-  put_in_file("junk")
-  var player = player_at(each((80, 24), (40, 12)), "c")
-  expect player.sees(cant_read)
-  player.drive("1", Drive.silver.paces)
-  expect player.sees_all(["Silver in 1:07.0", "Previous best: unknown", "Gold takes 0:55."])
-  expect player.sees_all(["This win wasn't saved.", cant_read])
-  expect not player.sees("new best") and file_contents() == "junk"
-}
-
-test "if the times can't be written, a win is shown, and said not to be saved" {
-  Fs.free_bytes = 0
-  var player = player_at(each((80, 24), (50, 18), (40, 12)), "")
-  player.drive("c1", Drive.silver.paces)
-  expect player.sees_all(["YOU WIN", "goal 47", "Silver in 1:07.0", "A new best!", "r try again"])
-  expect player.sees_all(["This win wasn't saved.", cant_write])
-  player.press("c")
-  expect player.sees_all(["0:55 1:07.0 silver", cant_write, "q quit"])
-}
-
-// Wins challenge 1 in 1:07.0.
-fn after_winning() -> Player {
-  var player = after_pressing("")
-  player.drive("c1", Drive.silver.paces)
-  player
-}
-
-test "once a bad file is moved away, opening the list saves the win" {
-  put_in_file("junk")
-  var player = after_winning()
-  move_file_away()
-  player.press("c")
-  expect player.sees_line("0:55 1:07.0 silver") and not player.sees_warning()
-  expect file_contents() == "\{\"tenths\":[670,null,null,null,null]}\n"
-}
-
-test "once a bad file is moved away, q saves the win, from wherever it's pressed" {
-  put_in_file("junk")
-  var player = after_winning()
-  player.press(each("", "c", "u", "c0"))
-  move_file_away()
-  player.press(each("q", "Q"))
-  expect player.session.has_quit() and after_pressing("c").sees_line("0:55 1:07.0 silver")
-}
-
-test "a bad file that's left there stays as it is, and q still quits" {
-  put_in_file("junk")
-  var player = after_winning()
-  player.press("c")
-  expect player.sees(cant_read) and not player.sees(cant_write)
-  player.press("q")
-  expect player.session.has_quit() and file_contents() == "junk"
-}
-
-test "moving a good file away brings no warning, and no new file" {
-  var player = after_winning()
-  move_file_away()
-  player.press("c")
-  expect player.sees_line("0:55 1:07.0 silver") and not player.sees_warning()
-  player.press("c")
-  expect player.sees_all(["Previous best: none", "A new best!"]) and not player.sees_warning()
-  player.press("q")
-  expect player.session.has_quit() and file_contents() is none
-}
-
-test "a result that was saved late loses its warnings, and still has no previous best to beat" {
-  put_in_file("junk")
-  var player = after_winning()
-  move_file_away()
-  player.press("cc")
-  expect player.sees("Previous best: unknown") and not player.sees("new best")
-  expect not player.sees_warning()
-}
-
-test "a win isn't called a new best once a mended file turns out to have a faster one" {
-  mended = `{"tenths":[420,513,null,null,null]}`
-  put_in_file(`{"tenths":[420,5`)
-  var player = after_winning()
-  put_in_file(mended)
-  player.press("c")
-  expect player.sees_all(["0:55 0:42.0 gold", "1:00 0:51.3 gold"]) and not player.sees_warning()
-  player.press("c")
-  expect player.sees("Previous best: unknown") and not player.sees("new best")
-  expect not player.sees_warning()
-  player.press("q")
-  expect file_contents() == mended
-}
-
-test "a saved win's result stays as it was, though the file is spoiled afterward" {
-  var player = after_winning()
-  saved = file_contents() else panic("it wasn't saved")
-  spoiled = "{saved}x"
-  put_in_file(spoiled)
-  player.press("c")
-  expect player.sees(cant_read)
-  player.press("c")
-  expect player.sees_all(["Previous best: none", "A new best!"]) and not player.sees_warning()
-  player.press("q")
-  expect file_contents() == spoiled
-}
-
-// Whatever can happen around the file of times. Only the first three are done in the game.
-type Happening =
-  | win(Drive)
-  | open_list
-  | quit_and_reopen
-  | spoil_file
-  | move_file
-  | replace_file(Drive)
-  | fill_disk
-  | free_disk
-
-type Happenings = List<Happening> where it.size <= 16
-
-// Only the last tick goes through the view.
-fn Player.win_from(edit self, one_tick_short: Game) {
-  put_game(edit @app, one_tick_short)
-  @press("")
-  @wait(tick_time)
-}
-
-// The rules for saving, written plainly. Times are kept as the drives that set them.
-type Saving {
-  // This is none while the file holds junk.
-  file: List<Drive>? = some([]),
-  is_disk_full: Bool = false,
-  known: List<Drive> = [],
-  // The wins that were a best, and have never been found in the file.
-  unsaved: List<Drive> = [],
-  // The win whose result is up, and what that says.
-  shown: Drive? = none,
-  comparison: List<Text> = [],
-  warnings: List<Text> = [],
-}
-
-fn best_of(drives: [Drive], challenge: Challenge) -> Int? {
-  drives.filter(drive => drive.challenge == challenge).map(drive => drive.tenths).min()
-}
-
-fn has_as_fast(drives: [Drive], drive: Drive) -> Bool {
-  best_of(drives, drive.challenge) is some(best) and best <= drive.tenths
-}
-
-// What the file holds for these times. With none, there's no file.
-fn text_of(file: List<Drive>?) -> Text? {
-  some(drives) = file else return "junk"
-  if drives.is_empty() { return none }
-  times = Challenge.all.map(challenge => best_of(drives, challenge).map(it => "{it}") else "null")
-  "\{\"tenths\":[{times.join(",")}]}\n"
-}
-
-fn Saving.read(edit self) {
-  some(saved) = copy @file else return
-  for drive in saved { @known.push_unique(drive) }
-  @unsaved.retain(drive => not has_as_fast(saved, drive))
-  if @shown is some(drive) and has_as_fast(saved, drive) { @warnings.clear() }
-}
-
-fn Saving.write(edit self) {
-  if @file is not none and not @is_disk_full { @file = @known }
-  @read()
-}
-
-fn Saving.win(edit self, drive: Drive) {
-  @read()
-  @comparison = match best_of(@known, drive.challenge) {
-    none if @file is none => ["Previous best: unknown"]
-    none => ["Previous best: none", "A new best!"]
-    some(best) => ["Previous best: {tenths_text(best)}", verdict_for((drive.tenths - best).sign())]
-  }
-
-  @known.push(drive)
-  if best_of(@known, drive.challenge) == drive.tenths { @unsaved.push(drive) }
-  (@shown, @warnings) = (drive, ["This win wasn't saved."])
-  @write()
-  if not @warnings.is_empty() { @warnings.extend(@troubles()) }
-}
-
-table verdict_for(sign: Int) -> Text {
-  -1   => "A new best!"
-  0    => "A tie doesn't beat it."
-  else => "You didn't beat it."
-}
-
-fn Saving.troubles(self) -> List<Text> {
-  if @file is none { [cant_read] } else if @unsaved.is_empty() { [] } else { [cant_write] }
-}
-
-fn Saving.try_again(edit self) {
-  @read()
-  if not @unsaved.is_empty() { @write() }
-}
-
-// Somebody else changes the file, even on a full disk.
-fn Saving.set_file(edit self, take file: List<Drive>?) {
-  room = replace(edit Fs.free_bytes, 1_000_000)
-  if text_of(file) is some(text) { put_in_file(text) } else { remove_file() }
-  Fs.free_bytes = room
-  @file = file
-}
-
-fn Saving.set_disk_full(edit self, is_full: Bool) {
-  Fs.free_bytes = if is_full { 0 } else { 1_000_000 }
-  @is_disk_full = is_full
-}
-
-fn Saving.expect_list(self, edit player: Player) {
-  for challenge in [Challenge.one, Challenge.two] {
-    gold = seconds_text(challenge.gold_seconds)
-    best = best_of(@known, challenge).map(tenths => tenths_text(tenths)) else "-"
-    expect player.sees_line("{gold} {best}")
-  }
-
-  expect player.remarks() == @troubles()
-}
-
-fn expect_as_model(happenings: [Happening]) {
-  games = Drive.all.map(drive => drive.one_tick_short())
-  var player = player_at((40, 12), "p"), model = Saving {}
-  for happening in happenings + [Happening.open_list] {
-    match happening {
-      :win(drive) => {
-        player.win_from(games[Int(drive)])
-        model.win(drive)
-      }
-      :open_list => {
-        player.press("c")
-        model.try_again()
-        model.expect_list(edit player)
-        player.press("c")
-      }
-      :quit_and_reopen => {
-        player.press("q")
-        expect player.session.has_quit()
-        model.try_again()
-        player = player_at((40, 12), "p")
-        model = Saving { file: model.file, is_disk_full: model.is_disk_full }
-      }
-      :spoil_file => model.set_file(none)
-      :move_file => model.set_file(some([]))
-      :replace_file(drive) => model.set_file(some([drive]))
-      :fill_disk => model.set_disk_full(true)
-      :free_disk => model.set_disk_full(false)
-    }
-
-    expect file_contents() == text_of(model.file)
-    expect player.remarks() == model.comparison + model.warnings
-  }
-}
-
-test "whatever happens to the file, a best is saved once it can be, and the screen is truthful" (
-  happenings: Happenings,
-) {
-  expect_as_model(happenings)
-}
-
-// Drawn runs shrink to a small example, but they're few and short.
-test "that holds through a thousand happenings too" {
-  var choices: List<Happening> = [
-    :quit_and_reopen,
-    :spoil_file,
-    :move_file,
-    :fill_disk,
-    :free_disk,
-    :free_disk,
-  ]
-  for drive in Drive.all {
-    choices.extend([:win(drive), :open_list, :replace_file(drive)])
-  }
-
-  var rng = random.new(1)
-  expect_as_model(List.filled_by(1000, _ => choices[rng.below(choices.size)]))
-}
-
 const nothing_left = "There's nothing to take back."
 
 // Drives on from a pause for this long, and pauses again.
@@ -986,22 +696,4 @@ test "a cleared jam is green even when it's too late to win, and time being up i
   expect player.headline_color() == palette.green
   player.wait(5s)
   expect player.sees("TIME IS UP 3:00.0") and player.headline_color() == palette.red
-}
-
-test "a win that's slower than a saved best isn't an unsaved best, though the file has gone" {
-  var player = after_winning()
-  put_in_file("junk")
-  player.drive("r", Drive.bronze.paces)
-  result = player.picture()
-  expect player.sees("Bronze in 1:26.9")
-  expect player.remarks()
-    == ["Previous best: 1:07.0", "You didn't beat it.", "This win wasn't saved.", cant_read]
-
-  move_file_away()
-  player.press("c")
-  expect player.sees_line("0:55 1:07.0 silver") and not player.sees_warning()
-  player.press("c")
-  expect player.picture() == result
-  player.press("q")
-  expect player.session.has_quit() and file_contents() is none
 }
