@@ -1,5 +1,5 @@
 import ./challenge { Challenge }
-import ./games { after_a_tap, jam_of, run, running, set_cars, set_pace }
+import ./games { after_a_tap, jam_of, run, running, set_cars, set_pace, too_late }
 import ./road { Road }
 
 test "a player who does as the coach says clears the jam within three minutes" {
@@ -289,8 +289,6 @@ test "clearing the jam doesn't end a challenge, and the top line says to go fast
   run(edit game, 60)
   expect headline(game) == "JAM CLEARED 1:46.5" and advice(game).contains("go faster")
 }
-
-const too_late = "Too late to win. Press u or r."
 
 // Presses the arrow that's named, if any, at `first_tick` and then at a steady beat. Returns the
 // clock when the top line first says that it's too late.

@@ -3,6 +3,8 @@ import ./challenge { Challenge }
 import ./game { Game }
 import ./units { ticks_per_second }
 
+pub const too_late = "Too late to win. Press u or r."
+
 pub fn run(edit game: Game, seconds: Int) {
   for _ in 0..seconds * ticks_per_second { game.tick() }
 }
