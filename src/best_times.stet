@@ -52,7 +52,7 @@ pub fn BestTimes.merge(edit self, other: BestTimes) {
   for index in 0..@tenths.size { @tenths[index] = faster(@tenths[index], other.tenths[index]) }
 }
 
-fn faster(one: WinningTime?, other: WinningTime?) -> WinningTime? {
+pub fn faster(one: WinningTime?, other: WinningTime?) -> WinningTime? {
   if one is some(time) and other is some(other_time) { return min(time, other_time) }
   one else other
 }

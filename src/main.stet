@@ -10,7 +10,7 @@ import ./records { Records }
 import ./view { App }
 
 // Only saving a win, or trying that again, writes anything.
-claim never uses files except [files.read, Records.add, Records.refresh]
+claim never uses files except [files.read, Records.save_win, Records.sync_with_file]
 
 // Drive one car on a crowded loop, start a phantom jam, and try to smooth it away.
 data Options is cli.Cli {}

@@ -3,7 +3,7 @@ import io
 import json
 import settings
 import ./attempt { Win }
-import ./best_times { BestTimes, keeps }
+import ./best_times { BestTimes, faster, keeps }
 import ./challenge { Challenge, WinningTime }
 
 // The times take about forty bytes, so a much larger file is junk.
@@ -13,103 +13,131 @@ const max_bytes = 4096
 const patience = 2s
 
 pub table Trouble | words: Str {
-  unreadable      | "Your best times can't be read."
-  unsaved         | "Your best times can't be written."
+  cant_read       | "Your best times can't be read."
+  cant_write      | "Your best times can't be written."
 }
 
 // What a win's result says.
-pub data Report {
-  win: Win,
-  // The best time that it was up against, and what was wrong with the file then.
-  previous: WinningTime?,
-  trouble: Trouble?,
-  // Whether this time, or a faster one, has been in the file at the win or since.
-  is_saved: Bool,
-}
+pub data Report { win: Win, previous: PreviousBest, warning: Warning? }
+
+// The best time that a win was up against. It's unknown if the game has none of its own, and
+// couldn't read the file.
+pub type PreviousBest = time(WinningTime) | no_time | unknown
+
+// Says that the file has had neither a win's time nor a faster one, at the win or since. `trouble`
+// is what was wrong at the win.
+pub data Warning { trouble: Trouble? }
 
 pub type Records {
   // The best of all that this game has read or won, whether or not it's in the file.
   pub readonly best: BestTimes = BestTimes.new(),
-  // The challenges whose best was won in this game, and hasn't reached the file yet. A best that
-  // was saved doesn't come back here just because its file goes.
-  unsaved: List<Challenge> = [],
-  // What went wrong the last time that the file was used.
+  // This game's wins that were a best, and haven't reached the file yet. A best that was saved
+  // doesn't come back here just because its file goes.
+  unsaved_bests: List<Win> = [],
+  // What went wrong at the last visit to the file.
   pub readonly trouble: Trouble? = none,
   // This is about the latest win.
   pub readonly report: Report? = none,
 }
   claim every method { keeps(@best, old @best) }
-  claim if @trouble == :unsaved { not @unsaved.is_empty() }
+  claim if @trouble == :cant_write { not @unsaved_bests.is_empty() }
 
-  // Until the next win, a report can change in only one way, which is to say that it's saved.
-  claim every method except [add] {
+  // Until the next win, a report can change in only one way, which is to lose its warning.
+  claim every method except [save_win] {
     @report == old @report
-      or (old @report is some(first) and @report == Report { ..first, is_saved: true })
+      or (old @report is some(first) and @report == Report { ..first, warning: none })
   }
 
 pub fn Records.new() -> Records { Records {} }
 
-// Takes in what other games have saved, and tries again to save any best that isn't.
-pub fn Records.refresh(edit self) {
-  claim if (old @unsaved).is_empty() { save never called }
+// Reads what other games have saved, and writes the file if it still lacks an unsaved best.
+pub fn Records.sync_with_file(edit self) {
+  claim if (old @unsaved_bests).is_empty() { save never called }
   claim never uses files except [files.read, save]
 
-  found = @read()
-  is_written = not @unsaved.is_empty() and @write() is not none
-  if edit @report is some(report) and (is_written or found.covers(report.win)) {
-    report.is_saved = true
-  }
+  var visit = read_file()
+  if @unsaved_bests.any(win => not visit.covers(win)) { visit = visit.then_save(@best) }
+  @learn_from(visit)
+  if edit @report is some(report) and visit.covers(report.win) { report.warning = none }
 }
 
-// Call this before quitting. With nothing to save, it doesn't touch the file.
-pub fn Records.finish(edit self) {
-  if not @unsaved.is_empty() { @refresh() }
+// With nothing to save, this doesn't touch the file.
+pub fn Records.save_before_quitting(edit self) {
+  if not @unsaved_bests.is_empty() { @sync_with_file() }
 }
 
-// Saves a win, and reports on it.
-pub fn Records.add(edit self, win: Win) {
+// Tries to save a win, and reports on it.
+pub fn Records.save_win(edit self, win: Win) {
   claim @best.of(win.challenge) is some(time) and time <= win.time
   claim @report is some(report) and report.win == win
   claim before save(known) { known.of(win.challenge) is some(time) and time <= win.time }
 
-  var earlier = copy @best
+  own_best = @best.of(win.challenge)
   @best.add(win)
-  if @best.of(win.challenge) == win.time { @unsaved.push_unique(win.challenge) }
+  if @best.of(win.challenge) == win.time { @unsaved_bests.push_unique(win) }
 
   // The file may be one that can be read and not written.
-  found = @read()
-  replaced = @write()
-  earlier.merge(found)
-  if replaced is some(times) { earlier.merge(times) }
-
-  is_saved = replaced is not none or found.covers(win)
-  @report = Report { win, previous: earlier.of(win.challenge), trouble: @trouble, is_saved }
+  visit = read_file().then_save(@best)
+  @learn_from(visit)
+  @report = Report {
+    win,
+    previous: previous_best(win.challenge, own_best, visit),
+    warning: if visit.covers(win) { none } else { Warning { trouble: @trouble } },
+  }
 }
 
-// Returns the times that it found.
-fn Records.read(edit self) -> BestTimes {
-  found = read_file() catch _ {
-    @trouble = :unreadable
-    return BestTimes.new()
-  }
+// Brings the bests and the trouble up to date after a visit to the file.
+fn Records.learn_from(edit self, visit: Visit) uses nothing {
+  @best.merge(visit.found())
+  @unsaved_bests.retain(win => not visit.covers(win))
 
-  @best.merge(found)
-  @unsaved.retain(challenge => found.of(challenge) != @best.of(challenge))
-  @trouble = none
-  found
+  // An unsaved best is always tried, so one is left only if the write failed.
+  @trouble = if visit is :unreadable {
+    :cant_read
+  } else if not @unsaved_bests.is_empty() {
+    :cant_write
+  } else {
+    none
+  }
 }
 
-// Returns the times that it replaced, which may be newer than those last read, or none if it
-// failed.
-fn Records.write(edit self) -> BestTimes? {
-  found = save(@best) catch _ {
-    if @trouble is none and not @unsaved.is_empty() { @trouble = :unsaved }
-    return none
+fn previous_best(challenge: Challenge, own_best: WinningTime?, visit: Visit) -> PreviousBest {
+  match faster(own_best, visit.found().of(challenge)) {
+    some(time) => :time(time)
+    none => if visit is :unreadable { :unknown } else { :no_time }
+  }
+}
+
+// What came of a visit to the file, with the times that were found there. A missing file reads as
+// one that has no times.
+type Visit = unreadable | only_read(BestTimes) | written(BestTimes)
+
+fn Visit.found(self) -> BestTimes {
+  match self {
+    :unreadable => BestTimes.new()
+    :only_read(times) | :written(times) => times
+  }
+}
+
+// Whether the file was left with the time of this win, which the game knew of, or a faster one.
+fn Visit.covers(self, win: Win) -> Bool { self is :written(_) or @found().covers(win) }
+
+fn read_file() -> Visit {
+  times = decode(io.read(file(), max_bytes) catch io.Error { reason: :missing, .. } {
+    none
+  }) catch _ {
+    return :unreadable
   }
 
-  @best.merge(found)
-  (@unsaved, @trouble) = ([], none)
-  found
+  :only_read(times)
+}
+
+// Goes on to save these times with the ones that were found. If that fails, the visit is as it was.
+fn Visit.then_save(self, known: BestTimes) -> Visit {
+  replaced = save(merged(@found(), known)) catch _ { return self }
+
+  // Another game may have saved since the file was read.
+  :written(merged(@found(), replaced))
 }
 
 // Returns what the file held. Other games wait their turn, so none of their times is written over.
@@ -118,14 +146,14 @@ fn save(known: BestTimes) -> BestTimes {
   var found = BestTimes.new()
   io.update(file(), max_bytes, patience, contents => {
     found = decode(contents)
-    concat([json.encode(updated(found, known)), "\n"])
+    concat([json.encode(merged(found, known)), "\n"])
   })
 
   found
 }
 
-// What the file should hold after a save.
-fn updated(saved: BestTimes, known: BestTimes) -> BestTimes {
+// The faster time for each challenge, which is what the file should hold after a save.
+fn merged(saved: BestTimes, known: BestTimes) -> BestTimes {
   claim keeps(result, saved) and keeps(result, known)
 
   // No time is made up.
@@ -136,10 +164,6 @@ fn updated(saved: BestTimes, known: BestTimes) -> BestTimes {
   var times = saved
   times.merge(known)
   times
-}
-
-fn read_file() -> BestTimes {
-  decode(io.read(file(), max_bytes) catch io.Error { reason: :missing, .. } { none })
 }
 
 fn decode(contents: [u8]?) -> BestTimes {

@@ -4,7 +4,7 @@ import extra/tui { Run, Style }
 import ./attempt { Attempt }
 import ./challenge { WinningTime, seconds_text, tenths_text }
 import ./palette
-import ./records { Report, Trouble }
+import ./records { PreviousBest, Report }
 
 pub fn show(attempt: Attempt, report: Report?, is_roomy: Bool) {
   (width, padding) = if is_roomy { (44, (2, 1)) } else { (40, (1, 0)) }
@@ -25,7 +25,7 @@ fn won(report: Report) {
   medal = win.challenge.medal(win.time)
   banner("{medal.title} in {tenths_text(win.time)}", palette.of_medal(medal))
   ui.column(() => {
-    compare(win.time, report.previous, report.trouble)
+    compare(win.time, report.previous)
     if win.challenge.next_medal(medal) is some((next, seconds)) {
       line("{next.title} takes {seconds_text(seconds)}.")
     } else {
@@ -33,19 +33,19 @@ fn won(report: Report) {
     }
   })
 
-  if not report.is_saved {
+  if report.warning is some(warning) {
     ui.column(() => {
       line("This win wasn't saved.", palette.warning_text)
-      if report.trouble is some(trouble) { line(trouble.words, palette.warning_text) }
+      if warning.trouble is some(trouble) { line(trouble.words, palette.warning_text) }
     })
   }
 }
 
-fn compare(time: WinningTime, previous: WinningTime?, trouble: Trouble?) {
-  if previous is none and trouble == :unreadable { return line("Previous best: unknown") }
+fn compare(time: WinningTime, previous: PreviousBest) {
+  if previous is :unknown { return line("Previous best: unknown") }
 
-  line("Previous best: {previous.map(best => tenths_text(best)) else "none"}")
-  if previous is some(best) and time >= best {
+  line("Previous best: {if previous is :time(best) { tenths_text(best) } else { "none" }}")
+  if previous is :time(best) and time >= best {
     line(if time == best { "A tie doesn't beat it." } else { "You didn't beat it." })
   } else {
     line("A new best!", Style { color: palette.green, bold: true })

@@ -50,7 +50,7 @@ test "two games that are open at once both keep their wins, though they're kille
 fn winner() -> u8 {
   var records = opened()
   for argument in Env.args() {
-    records.add([wins.gold_win, wins.silver_win, wins.second_win][argument.to_int() else 0])
+    records.save_win([wins.gold_win, wins.silver_win, wins.second_win][argument.to_int() else 0])
   }
 
   Console.print("{listed(records)}")

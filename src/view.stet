@@ -78,7 +78,7 @@ pub fn show(edit app: App) {
   }
 
   if is_typed("qQ") {
-    app.records.finish()
+    app.records.save_before_quitting()
     ui.quit()
   }
 
@@ -190,11 +190,11 @@ fn play(edit app: App) {
   if is_typed("rR") { app.begin(app.game.restarted()) }
   if is_typed("cC") {
     (app.is_choosing, app.notice) = (true, none)
-    app.records.refresh()
+    app.records.sync_with_file()
   } else if app.game.is_running() and ui.every("tick", tick_time) {
     app.past.tick(edit app.game)
     if app.notice == :nothing_left { app.notice = none }
-    if app.game.attempt?.win() is some(win) { app.records.add(win) }
+    if app.game.attempt?.win() is some(win) { app.records.save_win(win) }
   }
 }
 

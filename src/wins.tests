@@ -48,6 +48,6 @@ pub fn listed(records: Records) -> List<Int> { Challenge.all.map(it => records.b
 
 pub fn opened() -> Records {
   var records = Records.new()
-  records.refresh()
+  records.sync_with_file()
   records
 }
