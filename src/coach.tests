@@ -1,5 +1,6 @@
 import ./challenge { Challenge }
 import ./games { after_a_tap, jam_of, run, running, set_cars, set_pace, too_late }
+import ./reader { LookTicks, Presses, Reader }
 import ./road { Road }
 
 test "a player who does as the coach says clears the jam within three minutes" {
@@ -54,7 +55,7 @@ fn story(edit game: Game, seconds: Int) -> List<(Text, Text)> {
 
 const clock_chars = ascii_set("0123456789: ")
 
-test "the status line tells each stage of a jam, in order" {
+test "the top line tells each stage of a jam, in order" {
   var game = Game.new()
   game.pedals.tap_brakes()
   expect story(edit game, 5)
@@ -71,7 +72,7 @@ test "the status line tells each stage of a jam, in order" {
   expect headline(game) == "JAM CLEARED 0:50"
 }
 
-test "the pace in the advice is the one that's tested above" {
+test "in a jam, the coach names a lower pace for heavier traffic" {
   var game = after_a_tap(20)
   (count, kmh) = each((24, 30), (25, 26), (29, 26), (30, 16), (33, 16))
   set_cars(edit game, count)
@@ -82,46 +83,6 @@ test "alone on the road, you're told how to add traffic" {
   var game = Game.new()
   set_cars(edit game, 1)
   expect advice(game).contains("Add traffic with +")
-}
-
-// The players below know only what the status line says. They look at it every so many ticks, and
-// then have time for so many presses.
-type Reader { look_ticks: LookTicks, presses: Presses = 1 }
-type LookTicks = Int where 1 <= it <= 100
-type Presses = Int where 1 <= it <= 10
-
-fn Reader.obey(self, edit game: Game) {
-  words = advice(game)
-  if named_pace(words) is some(kmh) {
-    (pace, reach) = (game.pedals.pace_kmh, @presses * pedals.step_kmh)
-    set_pace(edit game, kmh.clamp(pace - reach, pace + reach))
-  } else if words.contains("↑") {
-    game.pedals.speed_up()
-  }
-}
-
-fn named_pace(words: Str) -> Int? {
-  rest = try (words.cut_text(" pace to ").1 else words.cut_text("a pace of ").1)
-  rest.trim_prefix("about ").cut(' ').0.to_int() else panic("no pace in: {words}")
-}
-
-// Plays until a jam is on or off as asked, and returns false if the time runs out first.
-fn Reader.play_until(self, edit game: Game, is_jammed: Bool, minutes: Int) -> Bool {
-  for tick in 0..minutes * 60 * ticks_per_second {
-    if tick % @look_ticks == 0 { @obey(edit game) }
-    game.tick()
-    if (game.judge.verdict is :jammed) == is_jammed { return true }
-  }
-
-  false
-}
-
-fn Reader.clears(self, edit game: Game) -> Bool {
-  @play_until(edit game, is_jammed: false, minutes: 8)
-}
-
-fn Reader.jams_again(self, edit game: Game) -> Bool {
-  @play_until(edit game, is_jammed: true, minutes: 4)
 }
 
 test "pressing ↑ for as long as the coach says to doesn't overshoot into a new jam" {
@@ -154,7 +115,7 @@ type Seconds = Int where 0 <= it <= 60
 type HalfKmh = Int where 0 <= it <= 40
 
 // The player has driven at any pace, changed the traffic, and let things run, before they read on.
-test "whoever does just what the status line says clears any jam of up to 33 cars" (
+test "whoever does just what the top line says clears any jam of up to 33 cars" (
   reader: Reader,
   count: Winnable,
   half_kmh: HalfKmh,
@@ -166,20 +127,12 @@ test "whoever does just what the status line says clears any jam of up to 33 car
   expect game.judge.verdict is not :jammed or reader.clears(edit game)
 }
 
-test "whoever goes on doing what it says keeps the jam away" (reader: Reader, count: Winnable) {
+test "whoever goes on doing what the top line says keeps the jam away" (
+  reader: Reader,
+  count: Winnable,
+) {
   var game = jam_of(count, 20)
   expect reader.clears(edit game) and not reader.jams_again(edit game)
-}
-
-fn Reader.wins(self, take game: Game) -> Bool {
-  var tick = 0
-  while game.is_running() {
-    if tick % @look_ticks == 0 { @obey(edit game) }
-    game.tick()
-    tick += 1
-  }
-
-  game.attempt?.win() is not none
 }
 
 // The slowest of these presses one key every five seconds, which is enough only from 0:00.0.
@@ -195,13 +148,7 @@ type Wait = Int where 1 <= it <= 80
 
 // After the waits that are listed, each is the full four seconds.
 fn wins_after_waits(take game: Game, first_tick: FirstTick, waits: [Wait]) -> Bool {
-  for wait in [Int(first_tick)] + waits.map(wait => Int(wait)) {
-    for _ in 0..wait { game.tick() }
-    Reader { look_ticks: 1 }.obey(edit game)
-  }
-
-  for _ in 0..80 { game.tick() }
-  Reader { look_ticks: 80 }.wins(game)
+  Reader { look_ticks: 80 }.wins(game, [Int(first_tick)] + waits.map(wait => Int(wait)))
 }
 
 test "a press every four seconds wins, from any start in the first five" {
@@ -209,7 +156,7 @@ test "a press every four seconds wins, from any start in the first five" {
   for first_tick in 0..=100 { expect wins_after_waits(start, first_tick, []) }
 }
 
-test "so do presses at any uneven times within that limit" (
+test "uneven presses win too, if the first is within five seconds and the rest within four" (
   challenge: Challenge,
   first_tick: FirstTick,
   waits: List<Wait>,
@@ -226,7 +173,7 @@ expect wins_after_waits(running(:one), 89, [
 type Blunder { half_kmh: HalfKmh, brakes: Bool, ticks: LookTicks }
 type Blunders = List<Blunder> where it.size <= 6
 
-test "it still leads to a win after up to half a minute of any driving" (
+test "the top line still leads to a win after up to half a minute of any driving" (
   challenge: Challenge,
   blunders: Blunders,
   presses: Presses,
@@ -241,7 +188,7 @@ test "it still leads to a win after up to half a minute of any driving" (
   expect Reader { look_ticks: 10, presses }.wins(game)
 }
 
-test "it doesn't say to go faster while a ripple is left that would grow" {
+test "the top line doesn't say to go faster while a ripple is left that would grow" {
   var game = running(:five)
   for (kmh, brakes) in [
     (30, false),
@@ -260,16 +207,11 @@ test "it doesn't say to go faster while a ripple is left that would grow" {
 }
 
 test "the top line tells each stage of a challenge, in order" {
-  var game = Game.start(:one), told = List<Text>()
+  var game = Game.start(:one)
   expect headline(game) == "JAM 0:00.0"
   expect pause_note(game) == "PAUSED. Press p to go on. Lower pace to 20 with ↓."
   game.is_paused = false
-  while game.is_running() {
-    told.push(advice(game))
-    Reader { look_ticks: 1 }.obey(edit game)
-    game.tick()
-  }
-
+  var told = Reader { look_ticks: 1 }.transcript(edit game).map(line => line.advice)
   told.dedup()
   expect told == [
     "Lower pace to 20 with ↓, and let a long gap open.",
@@ -290,29 +232,14 @@ test "clearing the jam doesn't end a challenge, and the top line says to go fast
   expect headline(game) == "JAM CLEARED 1:46.5" and advice(game).contains("go faster")
 }
 
-// Presses the arrow that's named, if any, at `first_tick` and then at a steady beat. Returns the
-// clock when the top line first says that it's too late.
-fn follow(edit game: Game, first_tick: Int, beat_ticks: Int) -> Int? {
-  var warned_at: Int? = none
-  while game.attempt is some(attempt) and not attempt.has_ended() {
-    (tick, tenths) = (attempt.ticks, attempt.tenths())
-    if warned_at is none and advice(game) == too_late { warned_at = tenths }
-    if tick >= first_tick and (tick - first_tick) % beat_ticks == 0 {
-      Reader { look_ticks: 1 }.obey(edit game)
-    }
-
-    game.tick()
-  }
-
-  warned_at
-}
-
 test "in challenge 5, a press every four seconds wins, and one every five is told that it's late" {
   (ticks, warned_at, ending) =
     each((80, none, "YOU WIN 2:41.3"), (100, some(1701), "TIME IS UP 3:00.0"))
 
   var game = running(:five)
-  expect follow(edit game, ticks, ticks) == warned_at and headline(game) == ending
+  told = Reader { look_ticks: ticks }.transcript(edit game, [ticks])
+  expect told.first_where(line => line.advice == too_late)?.tenths == warned_at
+  expect headline(game) == ending
 }
 
 // Whether it would be won if the traffic were perfect from the next tick on.
@@ -357,7 +284,7 @@ test "the top line names a pace just while there's time to win, however close it
 
 type Dawdle = Int where 100 <= it <= 160
 
-test "it does so in every challenge, after a late start and any blunders at the end" (
+test "after a late start and any blunders, a pace is named just while there's time to win" (
   challenge: Challenge,
   seconds: Dawdle,
   blunders: Blunders,
