@@ -5,6 +5,9 @@ import ./units { ticks_per_second }
 
 pub const too_late = "Too late to win. Press u or r."
 
+// A generated pace is twice one of these, since paces go in steps of 2 km/h.
+pub type HalfKmh = Int where 0 <= it <= 40
+
 pub fn run(edit game: Game, seconds: Int) {
   for _ in 0..seconds * ticks_per_second { game.tick() }
 }

@@ -3,7 +3,7 @@ import extra/term_ui as ui
 import extra/tui { Color, Run, Style }
 import ./attempt { Attempt }
 import ./challenge { Challenge }
-import ./coach { Mood }
+import ./coach
 import ./dashboard
 import ./game { Game }
 import ./judge { Verdict }
@@ -14,6 +14,7 @@ import ./past { Past }
 import ./records { Records }
 import ./result_view
 import ./ring_view
+import ./situation { Mood }
 import ./trace_view
 import ./units { tick_time }
 
@@ -87,7 +88,7 @@ pub fn show(edit app: App) {
   if app.is_choosing {
     list_view.show(app.records)
   } else {
-    status_line(app.game)
+    top_line(app.game)
     if app.game.attempt is some(attempt) { goal_line(attempt) }
     ui.with_size((columns, rows) => {
       road_and_trace(app.game, columns, rows)
@@ -105,15 +106,11 @@ pub fn show(edit app: App) {
   }
 }
 
-fn status_line(game: Game) {
-  style = Style { color: mood_color(coach.mood(game)), bold: true, reverse: true }
-  note = if game.is_paused {
-    Run { text: " {coach.pause_note(game)}", style: Style { bold: true } }
-  } else {
-    Run { text: " {coach.advice(game)}" }
-  }
-
-  ui.styled_text([Run { text: " {coach.headline(game)} ", style }, note], wraps: false)
+fn top_line(game: Game) {
+  headline = coach.headline(game)
+  style = Style { color: mood_color(headline.mood), bold: true, reverse: true }
+  advice = Run { text: " {coach.advice(game)}", style: Style { bold: game.is_paused } }
+  ui.styled_text([Run { text: " {headline.text} ", style }, advice], wraps: false)
 }
 
 fn goal_line(attempt: Attempt) {

@@ -1,139 +1,9 @@
 import ./challenge { Challenge }
-import ./games { after_a_tap, jam_of, run, running, set_cars, set_pace, too_late }
+import ./coach
+import ./games { HalfKmh, run, running, set_pace, too_late }
 import ./reader { LookTicks, Presses, Reader }
 import ./road { Road }
-
-test "a player who does as the coach says clears the jam within three minutes" {
-  var game = after_a_tap(20)
-  count = each(2..=33)
-  set_cars(edit game, count)
-
-  for _ in 0..90 {
-    match situation(game) {
-      :cleared => break
-      :jammed => set_pace(edit game, min(game.pedals.pace_kmh, patient_kmh(count)))
-      :crawling => if game.pedals.pace_kmh < crawl_kmh { game.pedals.speed_up() }
-      else => {}
-    }
-
-    run(edit game, 2)
-  }
-
-  expect situation(game) == :cleared
-}
-
-test "the coach says when there are too many cars to win" {
-  var game = Game.new()
-  set_cars(edit game, 33)
-  expect not advice(game).contains("Remove")
-  game.add_car()
-  expect advice(game) == "This many cars can barely beat a crawl. Remove one with -."
-  while game.road.has_room() {
-    game.add_car()
-    expect advice(game) == "This many cars can only crawl. Remove some with -."
-  }
-}
-
-test "an even crawl is called a crawl, and the jam's clock keeps running" {
-  var game = Game.new()
-  set_pace(edit game, 10)
-  run(edit game, 120)
-  expect headline(game).starts_with("CRAWLING 1:5") and advice(game).contains("doesn't count")
-}
-
-// Each headline in turn, without its clock, and the start of the advice that went with it.
-fn story(edit game: Game, seconds: Int) -> List<(Text, Text)> {
-  var told = List<(Text, Text)>()
-  for _ in 0..seconds * ticks_per_second {
-    game.tick()
-    told.push((headline(game).trim_chars(clock_chars), advice(game).first_bytes(14)))
-  }
-
-  told.dedup()
-  told
-}
-
-const clock_chars = ascii_set("0123456789: ")
-
-test "the top line tells each stage of a jam, in order" {
-  var game = Game.new()
-  game.pedals.tap_brakes()
-  expect story(edit game, 5)
-    == [("FLOWING", "Tap space to b"), ("UNEVEN", "Watch the cars"), ("JAM", "Hold a pace of")]
-
-  set_pace(edit game, 30)
-  expect story(edit game, 90) == [
-    ("JAM", "Hold a pace of"),
-    ("JAM EASING", "The queue has "),
-    ("SMOOTHING", "That's it. Kee"),
-    ("JAM CLEARED", "Well driven! E"),
-  ]
-
-  expect headline(game) == "JAM CLEARED 0:50"
-}
-
-test "in a jam, the coach names a lower pace for heavier traffic" {
-  var game = after_a_tap(20)
-  (count, kmh) = each((24, 30), (25, 26), (29, 26), (30, 16), (33, 16))
-  set_cars(edit game, count)
-  expect patient_kmh(count) == kmh and advice(game).contains("about {kmh} km/h")
-}
-
-test "alone on the road, you're told how to add traffic" {
-  var game = Game.new()
-  set_cars(edit game, 1)
-  expect advice(game).contains("Add traffic with +")
-}
-
-test "pressing ↑ for as long as the coach says to doesn't overshoot into a new jam" {
-  var game = jam_of(32, 20)
-  expect Reader { look_ticks: 40, presses: 10 }.clears(edit game)
-}
-
-test "pressing ↑ after a win, if the coach says to, doesn't bring the jam back" {
-  var game = jam_of(31, 20)
-  set_pace(edit game, 26)
-  while game.judge.verdict is :jammed { game.tick() }
-  expect not Reader { look_ticks: 40 }.jams_again(edit game)
-}
-
-test "the coach doesn't say to ease up while there's still a wave in a heavy crawl" {
-  var game = jam_of(33, 10)
-  run(edit game, 10)
-  set_pace(edit game, 16)
-  while situation(game) is not :crawling { game.tick() }
-  expect judge.has_queue(game.road) and not advice(game).contains("↑")
-}
-
-test "the coach doesn't say to hold a pace at which the ripples never fade" {
-  var game = jam_of(30, 45, kmh: 34)
-  expect Reader { look_ticks: 89 }.clears(edit game)
-}
-
-type Winnable = Int where 2 <= it <= 33
-type Seconds = Int where 0 <= it <= 60
-type HalfKmh = Int where 0 <= it <= 40
-
-// The player has driven at any pace, changed the traffic, and let things run, before they read on.
-test "whoever does just what the top line says clears any jam of up to 33 cars" (
-  reader: Reader,
-  count: Winnable,
-  half_kmh: HalfKmh,
-  before: Seconds,
-  after: Seconds,
-) {
-  var game = jam_of(count, 3 + before, kmh: 2 * half_kmh)
-  run(edit game, after)
-  expect game.judge.verdict is not :jammed or reader.clears(edit game)
-}
-
-test "whoever goes on doing what the top line says keeps the jam away" (
-  reader: Reader,
-  count: Winnable,
-) {
-  var game = jam_of(count, 20)
-  expect reader.clears(edit game) and not reader.jams_again(edit game)
-}
+import ./units { ticks_per_second }
 
 // The slowest of these presses one key every five seconds, which is enough only from 0:00.0.
 test "whoever does just what the top line says wins every challenge" {
@@ -208,8 +78,8 @@ test "the top line doesn't say to go faster while a ripple is left that would gr
 
 test "the top line tells each stage of a challenge, in order" {
   var game = Game.start(:one)
-  expect headline(game) == "JAM 0:00.0"
-  expect pause_note(game) == "PAUSED. Press p to go on. Lower pace to 20 with ↓."
+  expect coach.headline(game).text == "JAM 0:00.0"
+  expect coach.advice(game) == "PAUSED. Press p to go on. Lower pace to 20 with ↓."
   game.is_paused = false
   var told = Reader { look_ticks: 1 }.transcript(edit game).map(line => line.advice)
   told.dedup()
@@ -227,9 +97,11 @@ test "clearing the jam doesn't end a challenge, and the top line says to go fast
   var game = running(:one)
   set_pace(edit game, 30)
   while game.judge.verdict is :jammed { game.tick() }
-  expect headline(game) == "JAM CLEARED 0:46.5" and advice(game).contains("go faster")
+  expect coach.headline(game).text == "JAM CLEARED 0:46.5"
+    and coach.advice(game).contains("go faster")
   run(edit game, 60)
-  expect headline(game) == "JAM CLEARED 1:46.5" and advice(game).contains("go faster")
+  expect coach.headline(game).text == "JAM CLEARED 1:46.5"
+    and coach.advice(game).contains("go faster")
 }
 
 test "in challenge 5, a press every four seconds wins, and one every five is told that it's late" {
@@ -239,7 +111,7 @@ test "in challenge 5, a press every four seconds wins, and one every five is tol
   var game = running(:five)
   told = Reader { look_ticks: ticks }.transcript(edit game, [ticks])
   expect told.first_where(line => line.advice == too_late)?.tenths == warned_at
-  expect headline(game) == ending
+  expect coach.headline(game).text == ending
 }
 
 // Whether it would be won if the traffic were perfect from the next tick on.
@@ -249,6 +121,11 @@ fn could_win(take attempt: Attempt) -> Bool {
   attempt.win() is not none
 }
 
+fn advice_in_a_pause(take game: Game) -> Text {
+  game.is_paused = true
+  coach.advice(game)
+}
+
 // Drives on, and reads the top line at each tick of the last 15 seconds.
 fn expect_honest(edit game: Game, ticks: Int) {
   for _ in 0..ticks {
@@ -256,9 +133,9 @@ fn expect_honest(edit game: Game, ticks: Int) {
     if attempt.has_ended() { return }
     if attempt.tenths() >= 1650 {
       if could_win(attempt) {
-        expect advice(game).contains(" pace ") and pause_note(game).contains(" pace ")
+        expect coach.advice(game).contains(" pace ") and advice_in_a_pause(game).contains(" pace ")
       } else {
-        expect advice(game) == too_late and pause_note(game) == "PAUSED. {too_late}"
+        expect coach.advice(game) == too_late and advice_in_a_pause(game) == "PAUSED. {too_late}"
       }
     }
 
@@ -275,7 +152,7 @@ test "the top line names a pace just while there's time to win, however close it
     var hurried = copy game
     set_pace(edit hurried, 48)
     expect_honest(edit hurried, 3600)
-    endings.push_unique(headline(hurried))
+    endings.push_unique(coach.headline(hurried).text)
     game.tick()
   }
 
