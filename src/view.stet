@@ -9,6 +9,7 @@ import ./game { Game }
 import ./judge { Verdict }
 import ./key_line { Offer }
 import ./list_view
+import ./notice { Notice }
 import ./palette { muted_text }
 import ./past { Past }
 import ./records { Records }
@@ -18,22 +19,12 @@ import ./situation { Mood }
 import ./trace_view
 import ./units { tick_time }
 
-// Why a key was refused.
-table Notice    | words: Str {
-  fixed_traffic | "The traffic is fixed in a challenge, so + and - do nothing."
-  nothing_left  | "There's nothing to take back."
-}
-
-const notice_time = 3s
-
 pub type App {
   pub readonly game: Game = Game.new(),
   past: Past = Past.new(),
   // Whether the list of challenges is open.
   is_choosing: Bool = false,
-  notice: Notice? = none,
-  // How many keys have been refused.
-  refusals: Size = 0,
+  notice: Notice = Notice.new(),
   records: Records = Records.new(),
 }
   // Whatever is pressed, u can only bring back a moment on the way to this one.
@@ -45,10 +36,9 @@ pub fn App.new() -> App { App {} }
 fn App.begin(edit self, take game: Game) {
   proved require Past.new().leads_to(game)
 
-  (@game, @past, @is_choosing, @notice) = (game, Past.new(), false, none)
+  (@game, @past, @is_choosing) = (game, Past.new(), false)
+  @notice.react_to(:began_game)
 }
-
-fn App.refuse(edit self, notice: Notice) { (@notice, @refusals) = (notice, @refusals + 1) }
 
 // This runs again after every key or timer, so it changes the game only inside a handler.
 pub fn show(edit app: App) {
@@ -99,8 +89,8 @@ pub fn show(edit app: App) {
     })
   }
 
-  if app.notice is some(notice) and not app.game.has_ended() {
-    ui.text(notice.words, style: palette.warning_text, align: :center)
+  if app.notice.refusal is some(refusal) and not app.game.has_ended() {
+    ui.text(refusal.words, style: palette.warning_text, align: :center)
   } else {
     key_line.show(offers(app))
   }
@@ -173,24 +163,29 @@ fn chosen_game() -> Game? {
 
 fn play(edit app: App) {
   if not app.game.has_ended() {
-    if app.game.attempt is not none and is_typed("+=-_") { app.refuse(:fixed_traffic) }
+    if app.game.attempt is not none and is_typed("+=-_") { app.notice.post(:fixed_traffic) }
     drive(edit app.game)
   }
 
   if is_typed("uU") {
-    if app.past.is_empty() { app.refuse(:nothing_left) } else { app.notice = none }
+    if app.past.is_empty() {
+      app.notice.post(:nothing_left)
+    } else {
+      app.notice.react_to(:went_back)
+    }
+
     app.past.take_back(edit app.game)
   }
 
-  // Each refusal has a timer of its own, so the notice stays for its full time after the last.
-  if app.notice is not none and ui.after("notice {app.refusals}", notice_time) { app.notice = none }
+  app.notice.run_timer()
   if is_typed("rR") { app.begin(app.game.restarted()) }
   if is_typed("cC") {
-    (app.is_choosing, app.notice) = (true, none)
+    app.is_choosing = true
+    app.notice.react_to(:opened_list)
     app.records.sync_with_file()
   } else if app.game.is_running() and ui.every("tick", tick_time) {
     app.past.tick(edit app.game)
-    if app.notice == :nothing_left { app.notice = none }
+    app.notice.react_to(:ticked)
     if app.game.attempt?.win() is some(win) { app.records.save_win(win) }
   }
 }
