@@ -6,8 +6,9 @@ import io
 import screen_io { ScreenIo }
 import terminal
 import extra/term_ui as ui
+import ./app { App }
 import ./records { Records }
-import ./view { App }
+import ./view
 
 // Only saving a win, or trying that again, writes anything.
 claim never uses files except [files.read, Records.save_win, Records.sync_with_file]

@@ -2,10 +2,11 @@
 // terminal.
 import extra/term_ui as ui
 import extra/tui { Color, Frame, Run }
+import ./app { App, put_game, tick_unseen }
 import ./attempt { Attempt }
 import ./game { Game }
 import ./units { tick_time, ticks_per_second }
-import ./view { App, put_game, tick_unseen }
+import ./view
 import ./wins { Paces }
 
 pub const up = "\x1b[A"

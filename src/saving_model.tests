@@ -2,6 +2,7 @@
 // repeats the rules of records.stet on purpose, and mustn't share its code.
 import random
 import system { FakeDisk, FakeLog }
+import ./app { put_game }
 import ./challenge { Challenge, seconds_text, tenths_text }
 import ./game { Game }
 import ./player { Player, player_at }
@@ -9,7 +10,6 @@ import ./times_file {
   cant_read, cant_write, env_with_home, file_contents, put_in_file, remove_file,
 }
 import ./units { tick_time }
-import ./view { put_game }
 import ./wins { Drive }
 
 with Env = env_with_home(), Fs, Disk, FileInfo, FileControl = FakeDisk.new(), Log = FakeLog.new()

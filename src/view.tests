@@ -3,14 +3,10 @@ import extra/tui { Frame }
 import ./games { after_a_tap }
 import ./player { after_pressing, player_at, player_in }
 import ./times_file { env_with_home }
+import ./units { tick_time }
 import ./wins { Drive }
 
 with Env = env_with_home(), Fs, Disk, FileInfo, FileControl = FakeDisk.new(), Log = FakeLog.new()
-
-// These two let other modules' tests take shortcuts that no key does.
-pub fn put_game(edit app: App, take game: Game) { app.begin(game) }
-
-pub fn tick_unseen(edit app: App) { app.past.tick(edit app.game) }
 
 test "the screen says when the game is paused, and when the road is full" {
   expect after_pressing("p").sees("PAUSED") and not after_pressing("pp").sees("PAUSED")
