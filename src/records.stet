@@ -119,16 +119,12 @@ fn Visit.found(self) -> BestTimes {
   }
 }
 
-// Whether the file was left with the time of this win, which the game knew of, or a faster one.
+// Whether the file was left with this win's time, or a faster one. A save writes every best that
+// the game knows, so it covers all of the game's wins.
 fn Visit.covers(self, win: Win) -> Bool { self is :written(_) or @found().covers(win) }
 
 fn read_file() -> Visit {
-  times = decode(io.read(file(), max_bytes) catch io.Error { reason: :missing, .. } {
-    none
-  }) catch _ {
-    return :unreadable
-  }
-
+  times = decode(read_if_there()) catch _ { return :unreadable }
   :only_read(times)
 }
 
@@ -164,6 +160,10 @@ fn merged(saved: BestTimes, known: BestTimes) -> BestTimes {
   var times = saved
   times.merge(known)
   times
+}
+
+fn read_if_there() -> List<u8>? {
+  io.read(file(), max_bytes) catch io.Error { reason: :missing, .. } { none }
 }
 
 fn decode(contents: [u8]?) -> BestTimes {
